@@ -1,0 +1,88 @@
+// The 11 bytes in front of each fragment. Numbers are little-endian.
+//
+//     0..4    CRC-32C of bytes 4..11, the header's offset (8), the log id (4) and the block size (4)
+//     4..8    CRC-32C of the record, from its first byte to the end of this fragment
+//     8..10   size of the payload that follows
+//     10      kind: 1 whole, 2 first, 3 middle, 4 last
+//
+// A header has a checksum of its own so that a damaged size can't pass for an unfinished write. It
+// covers the offset so that bytes which land in the wrong place aren't read a second time.
+
+import crc
+import ./format { Format }
+
+pub const header_size = 11
+
+// No kind has the code 0, so zeros are never a header.
+pub table Kind | code: u8 | starts_record: Bool | ends_record: Bool {
+  whole        | 1        | true                | true
+  first        | 2        | true                | false
+  middle       | 3        | false               | false
+  last         | 4        | false               | true
+}
+
+pub table kind_of(starts_record: Bool, ends_record: Bool) -> Kind {
+  true  | true  => :whole
+  true  | false => :first
+  false | false => :middle
+  false | true  => :last
+}
+
+table kind_with_code(code: u8) -> Kind? {
+  1    => :whole
+  2    => :first
+  3    => :middle
+  4    => :last
+  else => none
+}
+
+pub data Header {
+  kind: Kind,
+  payload_size: u16,
+
+  // This covers the earlier fragments too, which is what ties a record's fragments together.
+  record_checksum: u32,
+}
+
+// A fragment starts only where its block has room for a header and at least one more byte. Less
+// room than that is padding.
+pub fn can_hold_fragment(room: Size) -> Bool { room > header_size }
+
+// Returns the bytes of a header that will be stored at `offset`.
+pub fn Header.encode(self, format: Format, offset: Size) -> [u8; header_size] {
+  var bytes = [u8(0); header_size]
+  bytes.store_le32(0, @checksum(format, offset))
+  bytes.store_le32(4, @record_checksum)
+  bytes.store_le16(8, @payload_size)
+  bytes[10] = @kind.code
+  bytes
+}
+
+// Reads the header at the start of `bytes`, which were found at `offset`. Returns none if it
+// doesn't check out, or its fragment would cross a block boundary.
+pub fn Header.decode(format: Format, offset: Size, bytes: [u8]) -> Header? {
+  require bytes.size >= header_size
+
+  header = Header {
+    kind: try kind_with_code(bytes[10]),
+    payload_size: bytes.load_le16(8),
+    record_checksum: bytes.load_le32(4),
+  }
+
+  if header.fragment_size() > format.room_at(offset) { return none }
+  if bytes.load_le32(0) != header.checksum(format, offset) { return none }
+  header
+}
+
+pub fn Header.fragment_size(self) -> Size { header_size + Int(@payload_size) }
+
+fn Header.checksum(self, format: Format, offset: Size) -> u32 {
+  var covered = [u8(0); 23]
+  covered.store_le32(0, @record_checksum)
+  covered.store_le16(4, @payload_size)
+  covered[6] = @kind.code
+  covered.store_le64(7, u64(offset))
+  covered.store_le32(15, format.log_id)
+  covered.store_le32(19, u32(format.block_size))
+  crc.crc32c(0, covered)
+}

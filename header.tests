@@ -1,0 +1,33 @@
+const sample = Header { kind: :first, payload_size: 5, record_checksum: 0x0403_0201 }
+const small = Format { block_size: 32, log_id: 7 }
+
+test "a header reads back exactly when its fragment fits" (
+  header: Header,
+  offset: Size,
+  log_id: u32,
+) {
+  format = Format { log_id }
+  fits = offset % 32_768 + 11 + Int(header.payload_size) <= 32_768
+  decoded = Header.decode(format, offset, header.encode(format, offset))
+  expect decoded == if fits { some(header) } else { none }
+}
+
+test "a fragment may end at a block boundary, but not cross it" {
+  expect Header.decode(small, 16, sample.encode(small, 16)) == sample
+  expect Header.decode(small, 17, sample.encode(small, 17)) is none
+}
+
+test "a header with any bit flipped is rejected" {
+  var bytes = sample.encode(small, 0)
+  bytes[each(0..header_size)] ^= u8(1 << each(0..8))
+  expect Header.decode(small, 0, bytes) is none
+}
+
+test "a header is rejected at another offset, or with another format" {
+  bytes = sample.encode(small, 0)
+  expect Header.decode(small, each(1, 32, 1 << 40), bytes) is none
+  expect Header.decode(Format { ..small, log_id: 8 }, 0, bytes) is none
+  expect Header.decode(Format { ..small, block_size: 64 }, 0, bytes) is none
+}
+
+expect Header.decode(Format {}, 0, [0; header_size]) is none

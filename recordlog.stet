@@ -4,6 +4,8 @@
 pub module
 
 import ./format
+import ./writer
 
 pub type BlockSize = format.BlockSize
 pub type Format = format.Format
+pub type Writer = writer.Writer

@@ -1,0 +1,47 @@
+// Turns records into a log's bytes. The caller stores them.
+
+import crc
+import ./format { Format }
+import ./header { Header, can_hold_fragment, header_size, kind_of }
+
+pub type Writer {
+  format: Format,
+
+  // The offset in the log where the next byte of output belongs.
+  pub readonly position: Size,
+}
+
+// Starts a new log, or continues one at the `resume_at` that a reader reported. A file's size isn't
+// a safe position, since the file may end in damage or an unfinished write.
+pub fn Writer.new(format: Format, position: Size = 0) -> Writer { Writer { format, position } }
+
+// Adds a record's bytes to the end of `out`, and returns the offset in the log where the record
+// starts. If storing those bytes fails, read the log again to learn where to resume.
+pub fn Writer.append(edit self, edit out: List<u8>, record: [u8]) -> Size {
+  @pad_block(edit out)
+  start = @position
+
+  var written = 0, record_checksum: u32 = 0
+  loop {
+    size = min(record.size - written, @format.room_at(@position) - header_size)
+    payload = record[written..written + size]
+    kind = kind_of(written == 0, written + size == record.size)
+    record_checksum = crc.crc32c(record_checksum, payload)
+    header = Header { kind, payload_size: u16(size), record_checksum }
+
+    out.extend(header.encode(@format, @position))
+    out.extend(payload)
+    @position += header.fragment_size()
+    written += size
+    if kind.ends_record { return start }
+  }
+}
+
+// Fills the rest of the block with zeros, if it's too small for a fragment.
+fn Writer.pad_block(edit self, edit out: List<u8>) {
+  room = @format.room_at(@position)
+  if not can_hold_fragment(room) {
+    out.grow_by(room, 0)
+    @position += room
+  }
+}

@@ -1,0 +1,52 @@
+import codec
+import ./header { Kind }
+
+const small = Format { block_size: 32 }
+
+// Returns the offset, kind and payload size of each fragment that a record becomes.
+fn fragments(position: Size, record_size: Size) -> List<(Int, Kind, Int)> {
+  var writer = Writer.new(small, position), log = List.filled(position, u8(0))
+  var at = writer.append(edit log, List.filled(record_size, u8(7)))
+  var found = List<(Int, Kind, Int)>()
+  while at < log.size {
+    header = Header.decode(small, at, log[at..]) else panic("no header at {at}")
+    found.push((at, header.kind, Int(header.payload_size)))
+    at += header.fragment_size()
+  }
+
+  found
+}
+
+test fragments {
+  0, 0   => [(0, :whole, 0)]
+  0, 21  => [(0, :whole, 21)]
+  0, 22  => [(0, :first, 21), (32, :last, 1)]
+  0, 42  => [(0, :first, 21), (32, :last, 21)]
+  0, 43  => [(0, :first, 21), (32, :middle, 21), (64, :last, 1)]
+  20, 2  => [(20, :first, 1), (32, :last, 1)]
+  21, 0  => [(32, :whole, 0)]
+  31, 21 => [(32, :whole, 21)]
+}
+
+test "the position follows the output" (records: List<List<u8>>) {
+  var writer = Writer.new(small), log = List<u8>()
+  for record in records { _ = writer.append(edit log, record) }
+  expect writer.position == log.size
+}
+
+// These bytes were worked out by another program, from the format's description. If they change,
+// logs that are already stored can't be read.
+test "the stored format doesn't change" {
+  var writer = Writer.new(Format { block_size: 32, log_id: 7 }), log = List<u8>()
+  for record in ["123456789", "ab", "0123456789abcdefghi", ""] {
+    _ = writer.append(edit log, record)
+  }
+
+  expect codec.hex(log)
+    == [
+      "873644b8839206e3090001313233343536373839ebcdd6d63043d0c101000261",
+      "2c1bedeb3629a2e201000462070e983fd2ee56c8090002303132333435363738",
+      "1b99c0a93eabc8c80a0004396162636465666768690000000000000000000000",
+      "b7874f4100000000000001",
+    ].join("")
+}

@@ -1,0 +1,31 @@
+// Works out what lies at a place in a block where a fragment could start.
+
+import ./format { Format }
+import ./header { Header, can_hold_fragment, header_size }
+
+// Each case but `fragment` runs to the end of the block or of the log, and holds its size.
+pub type Piece =
+  | fragment(Header)  // The header checks out, and the whole payload follows it, unchecked.
+  | padding(Size)     // The block has no room for a fragment.
+  | zeros(Size)       // Space that was never written, or was wiped.
+  | garbage(Size)     // There's no header, so nothing says where the next fragment starts.
+
+// Returns the piece at the start of `bytes`, which were found at `offset`, or none if they end too
+// soon to tell. `is_final` says that the log ends where they do.
+pub fn piece_at(format: Format, offset: Size, bytes: [u8], is_final: Bool) -> Piece? {
+  room = format.room_at(offset)
+  rest = bytes.first_items(room)
+  if rest.is_empty() { return none }
+  if not can_hold_fragment(room) { return :padding(rest.size) }
+  if rest.size < header_size { return none }
+
+  if Header.decode(format, offset, rest) is some(header) {
+    return if header.fragment_size() <= rest.size { :fragment(header) } else { none }
+  }
+
+  // Searching the rest for a header would let whoever chooses a record's contents forge records.
+  if rest.size < room and not is_final { return none }
+  if is_all_zeros(rest) { :zeros(rest.size) } else { :garbage(rest.size) }
+}
+
+pub fn is_all_zeros(bytes: [u8]) -> Bool { bytes.all(byte => byte == 0) }

@@ -3,9 +3,17 @@
 
 pub module
 
+import ./events
 import ./format
+import ./reader
 import ./writer
 
 pub type BlockSize = format.BlockSize
 pub type Format = format.Format
 pub type Writer = writer.Writer
+pub type Reader = reader.Reader
+pub type Event = events.Event
+pub type Record = events.Record
+pub type Skip = events.Skip
+pub type Cause = events.Cause
+pub type Ending = events.Ending

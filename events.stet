@@ -1,0 +1,33 @@
+// What a reader reports. Offsets count from the start of the log.
+
+pub type Event =
+  | record(Record)
+  | skipped(Skip)
+  | needs_bytes(Size)  // Push bytes from this offset on, or close the reader if there are none.
+  | end_of_log(Ending)
+
+pub data Record { offset: Size, bytes: List<u8> }
+
+// The bytes from `start` up to `end` gave no record. A new Skip begins wherever a lost record is
+// seen to start, so two of them can be adjacent.
+pub data Skip { start: Size, end: Size, cause: Cause }
+
+// The first thing that was wrong in a skipped range.
+pub type Cause =
+  | bad_header     // The rest of that block can't be read.
+  | bad_checksum   // A payload is damaged, or is part of some other record.
+  | missing_start  // A fragment continues a record whose start wasn't read.
+  | missing_end    // Another record starts before this one has ended.
+
+Skip is Shown {
+  fn text(self) -> Text { "skipped bytes {@start}..{@end} ({@cause.name})" }
+}
+
+pub data Ending {
+  // Where appending is safe. Set the file's size to this first. It's before the file's end after an
+  // unfinished write, and beyond it if the last block is too damaged to add to.
+  resume_at: Size,
+
+  // How many bytes an unfinished final write left at `resume_at`, or 0 if there was none.
+  unfinished_size: Size,
+}

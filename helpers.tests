@@ -1,0 +1,56 @@
+// Builds and reads logs in memory, for the other tests.
+
+import ./recordlog { Ending, Event, Format, Reader, Record, Skip, Writer }
+
+// A block holds one header and 21 more bytes.
+pub const small = Format { block_size: 32 }
+
+pub data Written { bytes: List<u8>, records: List<Record> }
+
+pub fn write_all(format: Format, contents: [List<u8>]) -> Written {
+  var writer = Writer.new(format), bytes = List<u8>()
+  records =
+    contents.map(record => Record { offset: writer.append(edit bytes, record), bytes: record })
+  Written { bytes, records }
+}
+
+// Writes a record of each size. Their bytes aren't zero, and differ from one record to the next.
+pub fn write_sizes(format: Format, sizes: [Int]) -> Written {
+  var contents = List<List<u8>>()
+  for index, size in sizes {
+    contents.push(List.filled_by(size, at => u8((index * 37 + at) % 255 + 1)))
+  }
+
+  write_all(format, contents)
+}
+
+// Runs a reader to its end, and returns all of its events but the requests for bytes.
+pub fn events_of(take reader: Reader, log: [u8], chunk_size: Size = 1 << 16) -> List<Event> {
+  var running = reader, events = List<Event>()
+  loop {
+    event = running.next()
+    if event is :needs_bytes(at) {
+      if at < log.size { running.push(log[at..].first_items(chunk_size)) } else { running.close() }
+      continue
+    }
+
+    events.push(event)
+    if event is not :record(_) | :skipped(_) { return events }
+  }
+}
+
+pub data Found { records: List<Record>, skips: List<Skip>, ending: Ending? }
+
+pub fn sort_events(events: [Event]) -> Found {
+  Found {
+    records: events.filter_map(event => if event is :record(record) { record } else { none }),
+    skips: events.filter_map(event => if event is :skipped(skip) { skip } else { none }),
+    ending: if events.last() is some(:end_of_log(ending)) { ending } else { none },
+  }
+}
+
+pub fn read_log(format: Format, log: [u8]) -> Found {
+  sort_events(events_of(Reader.new(format), log))
+}
+
+pub fn clean_end(resume_at: Size) -> Ending { Ending { resume_at, unfinished_size: 0 } }

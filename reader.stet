@@ -1,0 +1,136 @@
+// Turns a log's bytes back into records. The caller fetches the bytes.
+
+import crc
+import ./events { Cause, Ending, Event, Record, Skip }
+import ./format { Format }
+import ./header { Header, header_size }
+import ./input { Input }
+import ./piece { is_all_zeros, piece_at }
+
+// What the reader has just passed.
+type Phase =
+  | between_records
+  | in_record  // One or more good fragments, but not the last.
+  | in_zeros   // Damage if anything follows, and otherwise an unfinished write.
+  | in_garbage
+
+pub type Reader {
+  format: Format,
+  input: Input,
+  phase: Phase = :between_records,
+
+  // Each byte before this offset is in a delivered record, a skipped range or padding. The bytes
+  // that were used after it could still turn out to be a record, damage or an unfinished write.
+  settled: Size,
+
+  // The record so far, and its checksum, in the phase `in_record`.
+  record: List<u8> = [],
+  record_checksum: u32 = 0,
+
+  // A range that may still grow, so it isn't reported until a record starts or the log ends.
+  skip: Skip? = none,
+}
+
+pub fn Reader.new(format: Format) -> Reader { Reader { format, input: Input.new(0), settled: 0 } }
+
+// Gives the reader the log's next bytes, in a chunk of any size.
+pub fn Reader.push(edit self, bytes: [u8]) {
+  require not @input.is_closed
+
+  @input.push(bytes)
+}
+
+// Says that the log has no more bytes. To follow a log that's still growing, don't call this.
+pub fn Reader.close(edit self) { @input.close() }
+
+// Returns the next record or skipped range, in the log's order, or else why there isn't one.
+pub fn Reader.next(edit self) -> Event {
+  loop {
+    piece = piece_at(@format, @input.offset, @input.bytes(), @input.is_closed) else {
+      return if @input.is_closed { @finish() } else { :needs_bytes(@input.end()) }
+    }
+
+    match piece {
+      :fragment(header) => {
+        if header.kind.starts_record and @start_record() is some(event) { return event }
+        if @add_fragment(header) is some(record) { return :record(record) }
+      }
+      :padding(size) => {
+        @input.advance(size)
+        if @phase is :between_records { @settled = @input.offset }
+      }
+      :zeros(size) => {
+        @input.advance(size)
+        @phase = :in_zeros
+      }
+      :garbage(size) => {
+        @skip_over(size, :bad_header)
+        @phase = :in_garbage
+      }
+    }
+  }
+}
+
+// Prepares for a record that starts at the next byte. If something has to be reported first, this
+// returns it, and the next call comes back to the same fragment.
+fn Reader.start_record(edit self) -> Event? {
+  if @settled < @input.offset { @skip_over(0, :missing_end) }
+  if @skip.take() is some(skip) { return :skipped(skip) }
+
+  @phase = :in_record
+  @record.clear()
+  @record_checksum = 0
+  none
+}
+
+// Uses up the fragment at the next byte, and returns the record that it completes, if any.
+fn Reader.add_fragment(edit self, header: Header) -> Record? {
+  size = header.fragment_size()
+  if @phase is not :in_record {
+    @skip_over(size, :missing_start)
+    return none
+  }
+
+  payload = @input.bytes()[header_size..size]
+  if crc.crc32c(@record_checksum, payload) != header.record_checksum {
+    @skip_over(size, :bad_checksum)
+    return none
+  }
+
+  @record.extend(payload)
+  @record_checksum = header.record_checksum
+  @input.advance(size)
+  if not header.kind.ends_record { return none }
+
+  record = Record { offset: @settled, bytes: replace(edit @record, []) }
+  @settled = @input.offset
+  @phase = :between_records
+  record
+}
+
+// Gives up on all that isn't settled, and on the next `size` bytes.
+fn Reader.skip_over(edit self, size: Size, cause: Cause) {
+  @input.advance(size)
+  end = @input.offset
+  @skip = match @skip {
+    some(skip) => Skip { ..skip, end }
+    none => Skip {
+      start: @settled,
+      end,
+      cause: if @phase is :in_zeros { :bad_header } else { cause },
+    }
+  }
+
+  @settled = end
+  @phase = :between_records
+}
+
+// Reports on a log that has no whole piece left.
+fn Reader.finish(edit self) -> Event {
+  if @phase is :in_zeros and not is_all_zeros(@input.bytes()) { @skip_over(0, :bad_header) }
+  if @skip.take() is some(skip) { return :skipped(skip) }
+
+  // A record that was added to a block after garbage would be skipped along with it.
+  resume_at = if @phase is :in_garbage { @format.next_boundary(@settled) } else { @settled }
+  :end_of_log(Ending { resume_at, unfinished_size: @input.end() - @settled })
+}

@@ -1,0 +1,73 @@
+import ./helpers {
+  Found, clean_end, events_of, read_log, small, sort_events, write_all, write_sizes,
+}
+
+type ChunkSize = Int where 1 <= it <= 100
+
+test "records read back, in chunks of any size" (contents: List<List<u8>>, chunk_size: ChunkSize) {
+  format = Format { block_size: each(16, 32, 32_768) }
+  log = write_all(format, contents)
+  expect sort_events(events_of(Reader.new(format), log.bytes, chunk_size))
+    == Found { records: log.records, skips: [], ending: clean_end(log.bytes.size) }
+}
+
+test "records around the size of a real block read back" {
+  format = Format { block_size: each(32_768, 65_536) }
+  log = write_sizes(format, [format.block_size - each(0, 10, 11, 12, 22, 23), 0, 200_000, 1])
+  expect read_log(format, log.bytes)
+    == Found { records: log.records, skips: [], ending: clean_end(log.bytes.size) }
+}
+
+test "a record is delivered as soon as its last byte arrives" {
+  log = write_sizes(small, [3, 30])
+  var reader = Reader.new(small)
+  reader.push(log.bytes[..13])
+  expect reader.next() == :needs_bytes(13)
+  reader.push(log.bytes[13..20])
+  reader.push(log.bytes[20..])
+  expect reader.next() == :record(log.records[0])
+  expect reader.next() == :record(log.records[1])
+  expect reader.next() == :needs_bytes(log.bytes.size)
+}
+
+test "the ending is repeated for as long as it's asked for" {
+  var reader = Reader.new(small)
+  reader.push("torn")
+  reader.close()
+  for _ in 0..2 {
+    expect reader.next() == :end_of_log(Ending { resume_at: 0, unfinished_size: 4 })
+  }
+}
+
+// The records are at 0, 14 and 32, and the second is followed by padding.
+test "a damaged payload costs only its own record" {
+  var log = write_sizes(small, [3, 3, 3])
+  log.bytes[12] ^= 1
+  found = read_log(small, log.bytes)
+  expect found.records == log.records[1..]
+  expect found.skips == [Skip { start: 0, end: 14, cause: :bad_checksum }]
+}
+
+test "a damaged header costs the rest of its block" {
+  var log = write_sizes(small, [3, 3, 3])
+  log.bytes[each(0..11)] ^= 1
+  found = read_log(small, log.bytes)
+  expect found.records == log.records[2..]
+  expect found.skips == [Skip { start: 0, end: 32, cause: :bad_header }]
+}
+
+test "a ruined block in a long record is skipped with the rest of that record" {
+  var log = write_sizes(small, [3, 52, 3])
+  log.bytes[32..64].fill(each(0, 255))
+  found = read_log(small, log.bytes)
+  expect found.records == [log.records[0], log.records[2]]
+  expect found.skips == [Skip { start: 14, end: 110, cause: :bad_header }]
+}
+
+test "a write that's cut short is unfinished, and not damage" {
+  log = write_sizes(small, [3, 52])
+  size = each(15..110)
+  ending = Ending { resume_at: 14, unfinished_size: size - 14 }
+  expect read_log(small, log.bytes[..size])
+    == Found { records: log.records[..1], skips: [], ending }
+}

@@ -10,6 +10,13 @@ pub type Piece =
   | zeros(Size)       // Space that was never written, or was wiped.
   | garbage(Size)     // There's no header, so nothing says where the next fragment starts.
 
+pub fn Piece.size(self) -> Size {
+  match self {
+    :fragment(header) => header.fragment_size()
+    :padding(size) | :zeros(size) | :garbage(size) => size
+  }
+}
+
 // Returns the piece at the start of `bytes`, which were found at `offset`, or none if they end too
 // soon to tell. `is_final` says that the log ends where they do.
 pub fn piece_at(format: Format, offset: Size, bytes: [u8], is_final: Bool) -> Piece? {

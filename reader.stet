@@ -10,13 +10,21 @@ import ./piece { is_all_zeros, piece_at }
 // What the reader has just passed.
 type Phase =
   | between_records
-  | in_record  // One or more good fragments, but not the last.
-  | in_zeros   // Damage if anything follows, and otherwise an unfinished write.
-  | in_garbage
+  | in_record   // One or more good fragments, but not the last.
+  | in_zeros    // Damage if anything follows, and otherwise an unfinished write.
+  | in_garbage  // Or other bytes among which no fragment can be found.
 
 pub type Reader {
   format: Format,
   input: Input,
+
+  // The reader delivers the records that start from `start` up to `end`.
+  start: Size = 0,
+  end: Size = Size.largest(),
+
+  // Whether the reader is still passing over what readers of earlier ranges report.
+  is_seeking: Bool = false,
+
   phase: Phase = :between_records,
 
   // Each byte before this offset is in a delivered record, a skipped range or padding. The bytes
@@ -31,7 +39,24 @@ pub type Reader {
   skip: Skip? = none,
 }
 
-pub fn Reader.new(format: Format) -> Reader { Reader { format, input: Input.new(0), settled: 0 } }
+// Reads from `offset` to the end of the log, and needs no earlier byte. Fragments can only be found
+// from the start of their block, so it reports the bytes before the next boundary as skipped.
+pub fn Reader.new(format: Format, offset: Size = 0) -> Reader {
+  Reader { format, input: Input.new(offset), phase: :in_garbage, settled: offset }
+}
+
+// Reads the records that start from `start` up to `end`. It asks for bytes from the start of the
+// first block, and reads on past `end` until it sees the next record start.
+//
+// Damage and the log's ending are reported by the reader of the last record that started before
+// them, or else of offset 0. So readers of adjacent ranges report just what one reader would.
+pub fn Reader.for_range(format: Format, start: Size, end: Size = Size.largest()) -> Reader {
+  require start <= end
+
+  offset = format.block_start(start)
+  is_seeking = start > 0 or end == 0
+  Reader { format, input: Input.new(offset), start, end, is_seeking, settled: offset }
+}
 
 // Gives the reader the log's next bytes, in a chunk of any size.
 pub fn Reader.push(edit self, bytes: [u8]) {
@@ -45,6 +70,9 @@ pub fn Reader.close(edit self) { @input.close() }
 
 // Returns the next record or skipped range, in the log's order, or else why there isn't one.
 pub fn Reader.next(edit self) -> Event {
+  if @is_seeking and @seek() is some(event) { return event }
+  if @phase is :in_garbage { @skip_partial_block() }
+
   loop {
     piece = piece_at(@format, @input.offset, @input.bytes(), @input.is_closed) else {
       return if @input.is_closed { @finish() } else { :needs_bytes(@input.end()) }
@@ -71,11 +99,40 @@ pub fn Reader.next(edit self) -> Event {
   }
 }
 
+// Moves to the first record that starts in the range, or returns why it couldn't.
+fn Reader.seek(edit self) -> Event? {
+  while @input.offset < @end {
+    piece = piece_at(@format, @input.offset, @input.bytes(), @input.is_closed) else {
+      return if @input.is_closed { :end_of_range } else { :needs_bytes(@input.end()) }
+    }
+
+    if piece is :fragment(header) and header.kind.starts_record and @input.offset >= @start {
+      @is_seeking = false
+      return none
+    }
+
+    @input.advance(piece.size())
+    @settled = @input.offset
+  }
+
+  :end_of_range
+}
+
+// Skips as much as there is of a block that the reader was started in the middle of.
+fn Reader.skip_partial_block(edit self) {
+  size = min(@format.next_boundary(@input.offset) - @input.offset, @input.bytes().size)
+  if size > 0 {
+    @skip_over(size, :partial_block)
+    @phase = :in_garbage
+  }
+}
+
 // Prepares for a record that starts at the next byte. If something has to be reported first, this
 // returns it, and the next call comes back to the same fragment.
 fn Reader.start_record(edit self) -> Event? {
   if @settled < @input.offset { @skip_over(0, :missing_end) }
   if @skip.take() is some(skip) { return :skipped(skip) }
+  if @input.offset >= @end { return :end_of_range }
 
   @phase = :in_record
   @record.clear()

@@ -71,3 +71,35 @@ test "a write that's cut short is unfinished, and not damage" {
   expect read_log(small, log.bytes[..size])
     == Found { records: log.records[..1], skips: [], ending }
 }
+
+// The records are at 0, 14 and 110.
+test "a reader that starts in the middle of a block or a record says what it passed over" {
+  log = write_sizes(small, [3, 52, 3])
+  offset = each(1..=96)
+  cause = if offset % 32 == 0 { Cause.missing_start } else { Cause.partial_block }
+  skips = [Skip { start: offset, end: 110, cause }]
+  expect sort_events(events_of(Reader.new(small, offset), log.bytes, each(1, 200)))
+    == Found { records: log.records[2..], skips, ending: clean_end(124) }
+}
+
+test "a reader that never sees a block start cuts nothing off" {
+  log = write_all(small, [List.filled(12, u8(0))])
+  expect sort_events(events_of(Reader.new(small, each(1..=23)), log.bytes)).ending == clean_end(32)
+}
+
+test "a range has the records that start in it" {
+  log = write_sizes(small, [3, 52, 0, 3])
+  start = each(0, 1, 14, 15, 32, 96, 110, 111, 128, 142, 500)
+  end = start + each(0, 1, 14, 96, 500)
+  found = sort_events(events_of(Reader.for_range(small, start, end), log.bytes))
+  expect found.records == log.records.filter(record => start <= record.offset < end)
+  expect found.skips == []
+}
+
+test "a reader of a range asks for no more of the log than it needs" {
+  log = write_sizes(small, [3, 200, 3])
+  var reader = Reader.for_range(small, 40, 90)
+  expect reader.next() == :needs_bytes(32)
+  reader.push(log.bytes[32..96])
+  for _ in 0..2 { expect reader.next() == :end_of_range }
+}

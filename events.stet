@@ -5,7 +5,8 @@ pub type Event =
   | skipped(Skip)
   | needs_bytes(Size)  // Push bytes from this offset on, or close the reader if there are none.
   | end_of_log(Ending)
-  | end_of_range  // Only from a reader of a range. Whatever follows is another reader's.
+  // The reader is done, and only one that read another part can say how the log ends.
+  | end_of_range
 
 pub data Record { offset: Size, bytes: List<u8> }
 
@@ -18,7 +19,7 @@ pub type Cause =
   | bad_header     // The rest of that block can't be read.
   | bad_checksum   // A payload is damaged, or is part of some other record.
   | missing_start  // A fragment continues a record whose start wasn't read.
-  | partial_block  // The reader was started in the middle of this block.
+  | partial_block  // The reader was given too little of this block.
   | missing_end    // Another record starts before this one has ended.
 
 Skip is Shown {

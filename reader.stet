@@ -14,6 +14,13 @@ type Phase =
   | in_zeros    // Damage if anything follows, and otherwise an unfinished write.
   | in_garbage  // Or other bytes among which no fragment can be found.
 
+// Until a reader passes the start of the log or of a record, it can't tell whether the bytes before
+// it left a record unfinished.
+type Stage =
+  | seeking     // It passes silently over what readers of earlier ranges report.
+  | unanchored  // It reports what it skips, but not how the log ends.
+  | anchored    // It reports just what a reader of the whole log would.
+
 pub type Reader {
   format: Format,
   input: Input,
@@ -22,9 +29,7 @@ pub type Reader {
   start: Size = 0,
   end: Size = Size.largest(),
 
-  // Whether the reader is still passing over what readers of earlier ranges report.
-  is_seeking: Bool = false,
-
+  stage: Stage,
   phase: Phase = :between_records,
 
   // Each byte before this offset is in a delivered record, a skipped range or padding. The bytes
@@ -41,8 +46,10 @@ pub type Reader {
 
 // Reads from `offset` to the end of the log, and needs no earlier byte. Fragments can only be found
 // from the start of their block, so it reports the bytes before the next boundary as skipped.
+// Unless `offset` is 0, it can only say how the log ends if it sees a record start.
 pub fn Reader.new(format: Format, offset: Size = 0) -> Reader {
-  Reader { format, input: Input.new(offset), phase: :in_garbage, settled: offset }
+  stage: Stage = if offset == 0 { :anchored } else { :unanchored }
+  Reader { format, input: Input.new(offset), stage, phase: :in_garbage, settled: offset }
 }
 
 // Reads the records that start from `start` up to `end`. It asks for bytes from the start of the
@@ -54,8 +61,8 @@ pub fn Reader.for_range(format: Format, start: Size, end: Size = Size.largest())
   require start <= end
 
   offset = format.block_start(start)
-  is_seeking = start > 0 or end == 0
-  Reader { format, input: Input.new(offset), start, end, is_seeking, settled: offset }
+  stage: Stage = if start == 0 and end > 0 { :anchored } else { :seeking }
+  Reader { format, input: Input.new(offset), start, end, stage, settled: offset }
 }
 
 // Gives the reader the log's next bytes, in a chunk of any size.
@@ -70,7 +77,7 @@ pub fn Reader.close(edit self) { @input.close() }
 
 // Returns the next record or skipped range, in the log's order, or else why there isn't one.
 pub fn Reader.next(edit self) -> Event {
-  if @is_seeking and @seek() is some(event) { return event }
+  if @stage is :seeking and @seek() is some(event) { return event }
   if @phase is :in_garbage { @skip_partial_block() }
 
   loop {
@@ -107,7 +114,7 @@ fn Reader.seek(edit self) -> Event? {
     }
 
     if piece is :fragment(header) and header.kind.starts_record and @input.offset >= @start {
-      @is_seeking = false
+      @stage = :anchored
       return none
     }
 
@@ -134,6 +141,7 @@ fn Reader.start_record(edit self) -> Event? {
   if @skip.take() is some(skip) { return :skipped(skip) }
   if @input.offset >= @end { return :end_of_range }
 
+  @stage = :anchored
   @phase = :in_record
   @record.clear()
   @record_checksum = 0
@@ -185,7 +193,12 @@ fn Reader.skip_over(edit self, size: Size, cause: Cause) {
 // Reports on a log that has no whole piece left.
 fn Reader.finish(edit self) -> Event {
   if @phase is :in_zeros and not is_all_zeros(@input.bytes()) { @skip_over(0, :bad_header) }
+  if @stage is :unanchored and @settled < @input.end() {
+    @skip_over(@input.bytes().size, :partial_block)
+  }
+
   if @skip.take() is some(skip) { return :skipped(skip) }
+  if @stage is :unanchored { return :end_of_range }
 
   // A record that was added to a block after garbage would be skipped along with it.
   resume_at = if @phase is :in_garbage { @format.next_boundary(@settled) } else { @settled }

@@ -82,9 +82,13 @@ test "a reader that starts in the middle of a block or a record says what it pas
     == Found { records: log.records[2..], skips, ending: clean_end(124) }
 }
 
-test "a reader that never sees a block start cuts nothing off" {
-  log = write_all(small, [List.filled(12, u8(0))])
-  expect sort_events(events_of(Reader.new(small, each(1..=23)), log.bytes)).ending == clean_end(32)
+// Resuming after these bytes, with zeros up to the next boundary, would complete the second record.
+test "a reader that sees no record start doesn't say where to resume" {
+  log = write_all(small, [[1], List.filled(40, u8(0))])
+  offset = each(1..80)
+  cause = if offset % 32 == 0 and offset < 64 { Cause.missing_start } else { Cause.partial_block }
+  expect events_of(Reader.new(small, offset), log.bytes[..80])
+    == [:skipped(Skip { start: offset, end: 80, cause }), :end_of_range]
 }
 
 test "a range has the records that start in it" {

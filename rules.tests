@@ -1,0 +1,189 @@
+// Tries the rules in NOTES.md on logs that are damaged at random. What to expect comes from the
+// records that were written and the bytes that were changed, and not from the reader's code.
+
+import random
+import ./helpers {
+  Written, clean_end, events_of, read_log, small, sort_events, write_all, write_sizes,
+}
+import ./recordlog { Event, Format, Reader, Record, Skip, Writer }
+
+data Sample { format: Format, written: Written, damaged: List<u8> }
+
+// Many records end in zeros, since a reader could take those for space that was never written.
+fn random_record(edit rng: random.Rng, format: Format) -> List<u8> {
+  size = rng.below(if rng.below(3) == 0 { 3 * format.block_size } else { 12 })
+  zeros_from = rng.below(2 * size + 1)
+  List.filled_by(size, at => if at < zeros_from { u8(rng.below(256)) } else { 0 })
+}
+
+fn damage(edit rng: random.Rng, format: Format, edit log: List<u8>) {
+  if log.is_empty() { return }
+  at = rng.below(log.size)
+  end = min(at + 1 + rng.below(2 * format.block_size), log.size)
+  match rng.below(6) {
+    0 => log[at] ^= u8(1 << rng.below(8))
+    1 => log[at..end].fill(0)
+    2 => for edit byte in log[at..end] { byte = u8(rng.below(256)) }
+    3 => log.truncate(at)
+    4 => log.grow_by(end - at, 0)
+    else => {
+      // One block is written over another.
+      to = at - at % format.block_size
+      from = rng.below(log.size) / format.block_size * format.block_size
+      size = min(format.block_size, log.size - max(from, to))
+      log.copy_items(from, to, size)
+    }
+  }
+}
+
+fn for_each_sample<E>(seed: u64, check: fn(Sample, edit random.Rng) fails E) fails E {
+  var rng = random.new(seed)
+  for _ in 0..20 {
+    format = Format { block_size: 16 << rng.below(4), log_id: u32(rng.below(3)) }
+    written = write_all(format, List.filled_by(rng.below(12), _ => random_record(edit rng, format)))
+    var damaged = copy written.bytes
+    for _ in 0..rng.below(4) { damage(edit rng, format, edit damaged) }
+    check(Sample { format, written, damaged }, edit rng)
+  }
+}
+
+// Returns where a record's last fragment ends, given that each fragment has 11 bytes of header.
+fn end_of(format: Format, record: Record) -> Int {
+  beyond_first_block =
+    record.bytes.size - (format.block_size - record.offset % format.block_size - 11)
+  later_blocks = max(beyond_first_block, 0).ceil_div(format.block_size - 11)
+  record.offset + record.bytes.size + 11 * (1 + later_blocks)
+}
+
+fn Sample.is_unchanged(self, start: Int, end: Int) -> Bool {
+  @damaged.slice(start, end) == some(@written.bytes[start..end])
+}
+
+fn Sample.is_intact(self, record: Record) -> Bool {
+  block_start = record.offset - record.offset % @format.block_size
+  earlier = @written.records.filter(other => block_start <= other.offset < record.offset)
+  is_continued = @written.records.any(other => other.offset < block_start < end_of(@format, other))
+  @is_unchanged(record.offset, end_of(@format, record))
+    and earlier.all(other => @is_unchanged(other.offset, other.offset + 11))
+    and (not is_continued or @is_unchanged(block_start, block_start + 11))
+}
+
+test "exactly the intact records are delivered" (seed: u64) {
+  for_each_sample(seed, (sample, edit _rng) => {
+    expect read_log(sample.format, sample.damaged).records
+      == sample.written.records.filter(record => sample.is_intact(record))
+  })
+}
+
+test "each byte is in one record, one skipped range, the unfinished write or padding" (seed: u64) {
+  for_each_sample(seed, (sample, edit _rng) => {
+    var covered = 0
+    for event in events_of(Reader.new(sample.format), sample.damaged) {
+      (start, end) = match event {
+        :record(record) => (record.offset, end_of(sample.format, record))
+        :skipped(skip) => (skip.start, skip.end)
+        :end_of_log(ending) => (sample.damaged.size - ending.unfinished_size, sample.damaged.size)
+        else => panic("a whole log has no such event")
+      }
+
+      room = sample.format.block_size - covered % sample.format.block_size
+      expect covered <= start <= covered + if room <= 11 { room } else { 0 }
+      expect start < end or event is :end_of_log(_)
+      covered = end
+    }
+  })
+}
+
+test "readers of adjacent ranges report just what one reader does" (seed: u64) {
+  for_each_sample(seed, (sample, edit rng) => {
+    size = sample.damaged.size
+    cuts = ([0] + List.filled_by(rng.below(6), _ => rng.below(size + 1))).sorted() + [max(size, 1)]
+    var joined = List<Event>()
+    for at in 1..cuts.size {
+      reader = Reader.for_range(sample.format, cuts[at - 1], cuts[at])
+      joined += events_of(reader, sample.damaged, 1 + rng.below(200))
+    }
+
+    expect joined.filter(event => event is not :end_of_range)
+      == events_of(Reader.new(sample.format), sample.damaged)
+  })
+}
+
+test "a reader from any offset delivers the records from the next boundary on" (seed: u64) {
+  for_each_sample(seed, (sample, edit rng) => {
+    offset = rng.below(sample.damaged.size + 1)
+    boundary = offset.round_up(sample.format.block_size)
+    found = sort_events(events_of(Reader.new(sample.format, offset), sample.damaged))
+    expect found.records
+      == read_log(sample.format, sample.damaged).records.filter(record => record.offset >= boundary)
+    expect found.ending == read_log(sample.format, sample.damaged).ending
+      or (found.ending is none and found.records.is_empty())
+  })
+}
+
+fn resized(log: [u8], size: Size) -> List<u8> {
+  List.filled_by(size, at => if at < log.size { log[at] } else { 0 })
+}
+
+test "resuming loses nothing, and what's added can be read" (seed: u64) {
+  for_each_sample(seed, (sample, edit rng) => {
+    ending = read_log(sample.format, sample.damaged).ending else panic("a whole log has an ending")
+    var log = resized(sample.damaged, ending.resume_at)
+    var writer = Writer.new(sample.format, ending.resume_at)
+    var expected = read_log(sample.format, sample.damaged).records
+    for _ in 0..2 {
+      bytes = random_record(edit rng, sample.format)
+      expected.push(Record { offset: writer.append(edit log, bytes), bytes })
+    }
+
+    found = read_log(sample.format, log)
+    expect found.records == expected
+    expect found.ending == clean_end(log.size)
+  })
+}
+
+test "any bytes can be read" (bytes: List<u8>, offset: u8) {
+  expect sort_events(events_of(Reader.new(small, offset), bytes, 7)).records == []
+}
+
+test "filling any one block loses just the records that touch it" {
+  var log = write_sizes(small, [3, 52, 0, 0, 21, 1, 70, 9, 2])
+  start = 32 * each(0..log.bytes.size / 32)
+  log.bytes[start..start + 32].fill(each(0, 1, 255))
+  expect read_log(small, log.bytes).records
+    == log.records.filter(record => end_of(small, record) <= start or record.offset >= start + 32)
+}
+
+// This can happen if the power fails after a record was written over an unfinished one.
+test "fragments of different records aren't joined, even at the right offsets" {
+  var log = write_all(small, [List.filled(63, u8(1)), [3]])
+  other = write_all(small, [List.filled(63, u8(2))])
+  start = each(0, 32, 64)
+  log.bytes[start..start + 32].copy_from(other.bytes[start..start + 32])
+  found = read_log(small, log.bytes)
+  expect found.records == log.records[1..]
+  expect found.skips == [Skip { start: 0, end: 96, cause: :bad_checksum }]
+}
+
+test "a record that holds a fragment made for that very offset isn't taken apart" {
+  format = Format { block_size: 64 }
+  var forger = Writer.new(format, 11), forged = List<u8>()
+  _ = forger.append(edit forged, "forged")
+  var log = write_all(format, [forged])
+  expect sort_events(events_of(Reader.new(format, 11), log.bytes)).records == []
+  expect sort_events(events_of(Reader.for_range(format, 11), log.bytes)).records == []
+
+  log.bytes[0] ^= 1
+  expect read_log(format, log.bytes).records == []
+}
+
+test "a log that can't be cut can be resumed at the next boundary" {
+  log = write_sizes(small, [3, 52])
+  size = each(15..110)
+  var writer = Writer.new(small, small.next_boundary(size))
+  var bytes = resized(log.bytes[..size], writer.position)
+  added = Record { offset: writer.append(edit bytes, "new"), bytes: copy "new".bytes }
+  found = read_log(small, bytes)
+  expect found.records == [log.records[0], added]
+  expect found.skips.map(skip => (skip.start, skip.end)) == [(14, added.offset)]
+}

@@ -1,0 +1,48 @@
+import ./helpers { clean_end, small, write_sizes }
+
+type Unreadable { offset: Int }
+
+// Copies only a few bytes at a time, as a pipe might.
+fn copy_some(log: [u8], offset: Size, edit into: [u8]) -> Int {
+  bytes = log[offset..].first_items(5)
+  into[..bytes.size].copy_from(bytes)
+  bytes.size
+}
+
+test "recovery passes on each record and skipped range" {
+  var log = write_sizes(small, [3, 52, 3]), records = List<Record>(), skips = List<Skip>()
+  log.bytes[50] ^= 1
+  ending = recover(
+    small,
+    (offset, edit into) => copy_some(log.bytes, offset, edit into),
+    record => records.push(record),
+    skip => skips.push(skip),
+  )
+
+  expect records == [log.records[0], log.records[2]]
+  expect skips.map(skip => "{skip}") == ["skipped bytes 14..110 (bad_checksum)"]
+  expect ending == clean_end(124)
+}
+
+test "a range that ends before the last record has no ending" {
+  log = write_sizes(small, [3, 52, 3])
+  var reader = Reader.for_range(small, 1, 20), records = List<Record>()
+  ending = drain(
+    edit reader,
+    (offset, edit into) => copy_some(log.bytes, offset, edit into),
+    record => records.push(record),
+    _ => {},
+  )
+
+  expect records == [log.records[1]] and ending is none
+}
+
+// If it were, the caller would cut off whatever couldn't be read.
+test "a failed read isn't taken for the log's end" {
+  expect recover(
+    small,
+    (offset, edit _into) => fail Unreadable { offset },
+    _ => {},
+    _ => {},
+  ) fails Unreadable { offset: 0 }
+}

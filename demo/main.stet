@@ -1,0 +1,80 @@
+// Keeps lines of text in a record log. It shows how to recover, append to and read a real file.
+
+import cli
+import io
+import recordlog { Format, Reader, Skip, Writer }
+
+// Keeps lines of text in a record log.
+type Command =
+  | append(log: cli.File)       // add each line of standard input as a record
+  | read(log: cli.File, Range)  // print each record that starts in a range of bytes
+
+data Range {
+  start: Size = 0,  // the range's first offset
+  end: Size?,       // the offset after its last
+} where start <= (end else start), "--start is after --end"
+
+Command is cli.Cli
+Range is cli.Cli
+
+const format = Format {}
+const batch_size = 1 << 20
+
+fn warn(skip: Skip) { io.print_error("{skip}") }
+
+fn append(path: Path) {
+  var log = io.open_appender(path)  // Other writers wait until this is dropped.
+  ending =
+    recordlog.recover(format, (at, edit into) => log.file.read_at(at, edit into), _ => {}, warn)
+  if ending.unfinished_size > 0 {
+    io.print_error("removing an unfinished write at {ending.resume_at}")
+  }
+
+  if ending.resume_at <= log.size {
+    log.cut_to(ending.resume_at)
+  } else {
+    log.add(List.filled(ending.resume_at - log.size, u8(0)))
+  }
+
+  var writer = Writer.new(format, ending.resume_at), batch = List<u8>()
+  io.each_stdin_line(line => {
+    _ = writer.append(edit batch, line)
+    if batch.size >= batch_size {
+      log.add(batch)
+      batch.clear()
+    }
+  })
+
+  log.add(batch)
+  log.sync()
+}
+
+fn print_records(path: Path, range: Range) {
+  file = io.open(path)
+  var reader = Reader.for_range(format, range.start, range.end else Size.largest())
+  io.with_stdout(print => {
+    ending = recordlog.drain(
+      edit reader,
+      (at, edit into) => file.read_at(at, edit into),
+      record => {
+        print(record.bytes)
+        print("\n")
+      },
+      warn,
+    )
+
+    if ending is some(found) and found.unfinished_size > 0 {
+      io.print_error("the log ends in an unfinished write at {found.resume_at}")
+    }
+  })
+}
+
+fn main() -> u8 {
+  command = cli.read<Command>("demo") catch e { return cli.report(e) }
+  match command {
+    :append(log) => append(log.path())
+    :read(log, range) => print_records(log.path(), range)
+  }
+
+  0
+}

@@ -1,0 +1,46 @@
+#!/bin/sh
+# Runs the demo on a real log of 170 MB, with two million short records and one of 128 MiB.
+set -e
+
+work=$(mktemp -d)
+trap 'rm -rf "$work"' EXIT
+stet build demo/main.stet -o "$work/demo" > /dev/null
+cd "$work"
+
+echo "All records read back."
+{ seq 1 1000000; head -c 134217728 /dev/zero | tr '\0' x; echo; seq 1000001 2000000; } > lines
+./demo append log < lines
+./demo read log | cmp - lines
+
+echo "Adjacent ranges have each record once, though some lie inside the long one."
+start=0
+for end in 1 32768 5000001 20000000 90000000 160000003 $(wc -c < log); do
+  ./demo read log --start "$start" --end "$end"
+  start=$end
+done | cmp - lines
+
+echo "A ruined block in the long record loses only that record."
+yes ruin | head -c 32768 | dd of=log bs=32768 seek=2000 conv=notrunc status=none
+./demo read log > found 2> errors
+seq 1 2000000 | cmp - found
+test "$(wc -l < errors)" -eq 1
+grep -q 'bad_header' errors
+
+echo "A log that's cut inside the long record resumes after the record before it."
+rm log
+./demo append log < lines
+truncate -s 100000000 log
+echo resumed | ./demo append log 2> errors
+grep -q 'unfinished write' errors
+./demo read log > found 2> errors
+{ seq 1 1000000; echo resumed; } | cmp - found
+test ! -s errors
+
+echo "Writers that run at the same time take turns."
+rm log
+for writer in 0 1 2 3; do
+  seq $((writer * 50000 + 1)) $((writer * 50000 + 50000)) | ./demo append log &
+done
+wait
+./demo read log | sort -n > found
+seq 1 200000 | cmp - found

@@ -14,12 +14,29 @@ pub data Format {
 }
 
 // Returns where the block that holds `offset` starts.
-pub fn Format.block_start(self, offset: Size) -> Size { offset & ~(@block_size - 1) }
+pub fn Format.block_start(self, offset: Size) -> Size {
+  claim result == offset - offset % @block_size
+
+  offset & ~(@block_size - 1)
+}
 
 // Returns the first block boundary at or after `offset`.
 pub fn Format.next_boundary(self, offset: Size) -> Size {
+  claim offset <= result < offset + @block_size and result % @block_size == 0
+
   (offset + @block_size - 1) & ~(@block_size - 1)
 }
 
 // Returns how many bytes there are from `offset` to the end of its block.
-pub fn Format.room_at(self, offset: Size) -> Size { @block_size - (offset & (@block_size - 1)) }
+pub fn Format.room_at(self, offset: Size) -> Size {
+  claim result == @block_size - offset % @block_size
+
+  @block_size - (offset & (@block_size - 1))
+}
+
+// Returns the offset that comes `size` bytes after `offset`.
+pub fn offset_after(offset: Size, size: Size) -> Size {
+  claim result == offset + size
+
+  Size.of(offset + size) else panic("a log is at most 2^56 bytes long")
+}

@@ -20,6 +20,8 @@ pub fn Piece.size(self) -> Size {
 // Returns the piece at the start of `bytes`, which were found at `offset`, or none if they end too
 // soon to tell. `is_final` says that the log ends where they do.
 pub fn piece_at(format: Format, offset: Size, bytes: [u8], is_final: Bool) -> Piece? {
+  claim if result is some(piece) { 0 < piece.size() <= min(bytes.size, format.room_at(offset)) }
+
   room = format.room_at(offset)
   rest = bytes.first_items(room)
   if rest.is_empty() { return none }

@@ -43,6 +43,7 @@ pub type Reader {
   // A range that may still grow, so it isn't reported until a record starts or the log ends.
   skip: Skip? = none,
 }
+  claim @settled <= @input.offset
 
 // Reads from `offset` to the end of the log, and needs no earlier byte. Fragments can only be found
 // from the start of their block, so it reports the bytes before the next boundary as skipped.
@@ -77,12 +78,18 @@ pub fn Reader.close(edit self) { @input.close() }
 
 // Returns the next record or skipped range, in the log's order, or else why there isn't one.
 pub fn Reader.next(edit self) -> Event {
+  claim terminates
+  claim never panics
+  claim if result is :needs_bytes(offset) { offset == @input.end and not @input.is_closed }
+
   if @stage is :seeking and @seek() is some(event) { return event }
   if @phase is :in_garbage { @skip_partial_block() }
 
   loop {
+    decreases @input.end - @input.offset
+
     piece = piece_at(@format, @input.offset, @input.bytes(), @input.is_closed) else {
-      return if @input.is_closed { @finish() } else { :needs_bytes(@input.end()) }
+      return if @input.is_closed { @finish() } else { :needs_bytes(@input.end) }
     }
 
     match piece {
@@ -109,8 +116,10 @@ pub fn Reader.next(edit self) -> Event {
 // Moves to the first record that starts in the range, or returns why it couldn't.
 fn Reader.seek(edit self) -> Event? {
   while @input.offset < @end {
+    decreases @input.end - @input.offset
+
     piece = piece_at(@format, @input.offset, @input.bytes(), @input.is_closed) else {
-      return if @input.is_closed { :end_of_range } else { :needs_bytes(@input.end()) }
+      return if @input.is_closed { :end_of_range } else { :needs_bytes(@input.end) }
     }
 
     if piece is :fragment(header) and header.kind.starts_record and @input.offset >= @start {
@@ -150,6 +159,8 @@ fn Reader.start_record(edit self) -> Event? {
 
 // Uses up the fragment at the next byte, and returns the record that it completes, if any.
 fn Reader.add_fragment(edit self, header: Header) -> Record? {
+  require header.fragment_size() <= @input.bytes().size
+
   size = header.fragment_size()
   if @phase is not :in_record {
     @skip_over(size, :missing_start)
@@ -175,6 +186,8 @@ fn Reader.add_fragment(edit self, header: Header) -> Record? {
 
 // Gives up on all that isn't settled, and on the next `size` bytes.
 fn Reader.skip_over(edit self, size: Size, cause: Cause) {
+  require size <= @input.bytes().size
+
   @input.advance(size)
   end = @input.offset
   @skip = match @skip {
@@ -193,7 +206,7 @@ fn Reader.skip_over(edit self, size: Size, cause: Cause) {
 // Reports on a log that has no whole piece left.
 fn Reader.finish(edit self) -> Event {
   if @phase is :in_zeros and not is_all_zeros(@input.bytes()) { @skip_over(0, :bad_header) }
-  if @stage is :unanchored and @settled < @input.end() {
+  if @stage is :unanchored and @settled < @input.end {
     @skip_over(@input.bytes().size, :partial_block)
   }
 
@@ -202,5 +215,5 @@ fn Reader.finish(edit self) -> Event {
 
   // A record that was added to a block after garbage would be skipped along with it.
   resume_at = if @phase is :in_garbage { @format.next_boundary(@settled) } else { @settled }
-  :end_of_log(Ending { resume_at, unfinished_size: @input.end() - @settled })
+  :end_of_log(Ending { resume_at, unfinished_size: @input.end - @settled })
 }

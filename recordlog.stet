@@ -3,6 +3,8 @@
 
 pub module
 
+must only panic explicitly
+
 import ./events
 import ./format as formats
 import ./reader as readers

@@ -1,7 +1,7 @@
 // Turns records into a log's bytes. The caller stores them.
 
 import crc
-import ./format { Format }
+import ./format { Format, offset_after }
 import ./header { Header, can_hold_fragment, header_size, kind_of }
 
 pub type Writer {
@@ -18,11 +18,16 @@ pub fn Writer.new(format: Format, position: Size = 0) -> Writer { Writer { forma
 // Adds a record's bytes to the end of `out`, and returns the offset in the log where the record
 // starts. If storing those bytes fails, read the log again to learn where to resume.
 pub fn Writer.append(edit self, edit out: List<u8>, record: [u8]) -> Size {
+  claim terminates
+
   @pad_block(edit out)
   start = @position
 
   var written = 0, record_checksum: u32 = 0
   loop {
+    invariant written <= record.size and can_hold_fragment(@format.room_at(@position))
+    decreases record.size - written
+
     size = min(record.size - written, @format.room_at(@position) - header_size)
     payload = record[written..written + size]
     kind = kind_of(written == 0, written + size == record.size)
@@ -31,7 +36,7 @@ pub fn Writer.append(edit self, edit out: List<u8>, record: [u8]) -> Size {
 
     out.extend(header.encode(@format, @position))
     out.extend(payload)
-    @position += header.fragment_size()
+    @position = offset_after(@position, header.fragment_size())
     written += size
     if kind.ends_record { return start }
   }
@@ -42,6 +47,6 @@ fn Writer.pad_block(edit self, edit out: List<u8>) {
   room = @format.room_at(@position)
   if not can_hold_fragment(room) {
     out.grow_by(room, 0)
-    @position += room
+    @position = offset_after(@position, room)
   }
 }

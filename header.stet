@@ -10,6 +10,7 @@
 
 import crc
 import ./format { Format }
+import ./layout
 
 pub const header_size = 11
 
@@ -50,6 +51,8 @@ pub fn can_hold_fragment(room: Size) -> Bool { room > header_size }
 
 // Returns the bytes of a header that will be stored at `offset`.
 pub fn Header.encode(self, format: Format, offset: Size) -> [u8; header_size] {
+  claim @is_stored_as(format, offset, result)
+
   var bytes = [u8(0); header_size]
   bytes.store_le32(0, @checksum(format, offset))
   bytes.store_le32(4, @record_checksum)
@@ -75,6 +78,11 @@ pub fn Header.decode(format: Format, offset: Size, bytes: [u8]) -> Header? {
 }
 
 pub fn Header.fragment_size(self) -> Size { header_size + Int(@payload_size) }
+
+pub spec fn Header.is_stored_as(self, format: Format, offset: Int, bytes: [u8]) -> Bool {
+  code = layout.kind_code(@kind.starts_record, @kind.ends_record)
+  layout.is_header(format, offset, bytes, @record_checksum, @payload_size, code)
+}
 
 fn Header.checksum(self, format: Format, offset: Size) -> u32 {
   var covered = [u8(0); 23]

@@ -3,6 +3,7 @@
 import crc
 import ./format { Format, offset_after }
 import ./header { Header, can_hold_fragment, header_size, kind_of }
+import ./layout
 
 pub type Writer {
   format: Format,
@@ -18,14 +19,29 @@ pub fn Writer.new(format: Format, position: Size = 0) -> Writer { Writer { forma
 // Adds a record's bytes to the end of `out`, and returns the offset in the log where the record
 // starts. If storing those bytes fails, read the log again to learn where to resume.
 pub fn Writer.append(edit self, edit out: List<u8>, record: [u8]) -> Size {
+  // The output is padding, if the block is too full for a fragment, and then the record.
+  spec room = (old @format).room_at(old @position)
+  spec padding = result - old @position
+
+  claim padding == if room <= 11 { room } else { 0 }
+  claim layout.holds_record(@format, result, out[old out.size + padding..], record, true)
+  claim out[..old out.size] == old out and @position == old @position + out.size - old out.size
   claim terminates
 
   @pad_block(edit out)
   start = @position
+  spec padded = out
 
   var written = 0, record_checksum: u32 = 0
   loop {
     invariant written <= record.size and can_hold_fragment(@format.room_at(@position))
+    invariant out.size == padded.size + @position - start and out[..padded.size] == padded
+    invariant start <= @position and (written == 0) == (@position == start)
+    invariant record_checksum == crc.crc32c_of(0, record[..written])
+    invariant if written > 0 {
+      layout.holds_record(@format, start, out[padded.size..], record[..written], false)
+    }
+
     decreases record.size - written
 
     size = min(record.size - written, @format.room_at(@position) - header_size)
@@ -33,8 +49,18 @@ pub fn Writer.append(edit self, edit out: List<u8>, record: [u8]) -> Size {
     kind = kind_of(written == 0, written + size == record.size)
     record_checksum = crc.crc32c(record_checksum, payload)
     header = Header { kind, payload_size: u16(size), record_checksum }
+    encoded = header.encode(@format, @position)
+    proof layout.add_fragment(
+      @format,
+      start,
+      out[padded.size..],
+      record[..written],
+      encoded,
+      payload,
+      kind.ends_record,
+    )
 
-    out.extend(header.encode(@format, @position))
+    out.extend(encoded)
     out.extend(payload)
     @position = offset_after(@position, header.fragment_size())
     written += size

@@ -1,0 +1,106 @@
+// Says, for the proofs, which bytes hold a record. It calls none of the writer's or reader's code.
+
+import crc { crc32c_of }
+import ./format { Format }
+
+// Whether `stored`, found at `offset` in a log, is exactly the fragments that hold `record`. If
+// `is_complete` is false, `record` is only the part so far, and another fragment is to follow.
+pub spec fn holds_record(
+  format: Format,
+  offset: Int,
+  stored: [u8],
+  record: [u8],
+  is_complete: Bool,
+) -> Bool {
+  decreases stored.size
+
+  // The final fragment is all that lies in the final block, so it crosses no boundary.
+  end = offset + stored.size
+  earlier = max(stored.size - (end - 1) % format.block_size - 1, 0)
+  size = stored.size - earlier - 11
+  if offset < 0 or size < 0 or size > record.size { return false }
+
+  before = record[..record.size - size]
+  code = kind_code(earlier == 0, is_complete)
+  is_header(
+    format,
+    offset + earlier,
+    stored[earlier..earlier + 11],
+    crc32c_of(0, record),
+    size,
+    code,
+  )
+    and stored[earlier + 11..] == record[before.size..]
+    and (is_complete or end % format.block_size == 0)
+    and if earlier == 0 {
+      before.size == 0
+    } else {
+      holds_record(format, offset, stored[..earlier], before, false)
+    }
+}
+
+pub spec fn kind_code(is_first: Bool, is_last: Bool) -> Int {
+  if is_first and is_last { 1 } else if is_first { 2 } else if is_last { 4 } else { 3 }
+}
+
+// Whether `bytes` are the header that has these fields, and belongs at `offset`.
+pub spec fn is_header(
+  format: Format,
+  offset: Int,
+  bytes: [u8],
+  record_checksum: u32,
+  payload_size: Int,
+  code: Int,
+) -> Bool {
+  if bytes.size != 11 or not 0 <= offset <= 1 << 56 { return false }
+
+  place = u64(offset).le_bytes()[..] + format.log_id.le_bytes() + u32(format.block_size).le_bytes()
+  bytes.load_le32(0) == crc32c_of(0, bytes[4..] + place)
+    and bytes.load_le32(4) == record_checksum
+    and bytes.load_le16(8) == payload_size
+    and bytes[10] == code
+}
+
+// Adding a fragment to the earlier ones, if there are any, gives the fragments of a longer record.
+pub proof fn add_fragment(
+  format: Format,
+  offset: Int,
+  stored: [u8],
+  record: [u8],
+  header: [u8],
+  payload: [u8],
+  is_last: Bool,
+) {
+  spec at = offset + stored.size
+  spec room = format.block_size - at % format.block_size
+  spec checksum = crc32c_of(crc32c_of(0, record), payload)
+
+  require offset >= 0
+  require if stored.size == 0 {
+    record.size == 0
+  } else {
+    holds_record(format, offset, stored, record, false)
+  }
+
+  require is_header(
+    format,
+    at,
+    header,
+    checksum,
+    payload.size,
+    kind_code(stored.size == 0, is_last),
+  )
+  require if is_last { 11 + payload.size <= room } else { 11 + payload.size == room }
+
+  claim holds_record(format, offset, stored + header + payload, record + payload, is_last)
+  claim checksum == crc32c_of(0, record + payload)
+
+  checksum_continues(record, payload)
+}
+
+proof fn checksum_continues(first: [u8], second: [u8]) {
+  claim crc32c_of(crc32c_of(0, first), second) == crc32c_of(0, first + second)
+
+  crc.register_after_split(0xffff_ffff, 0x82f6_3b78, first + second, first.size, second.size)
+  crc.register_after_prefix(0xffff_ffff, 0x82f6_3b78, first + second, first.size, first.size)
+}

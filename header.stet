@@ -62,7 +62,7 @@ pub fn Header.encode(self, format: Format, offset: Size) -> [u8; header_size] {
 }
 
 // Reads the header at the start of `bytes`, which were found at `offset`. Returns none if it
-// doesn't check out, or its fragment would cross a block boundary.
+// doesn't check out, or its fragment doesn't fit its block.
 pub fn Header.decode(format: Format, offset: Size, bytes: [u8]) -> Header? {
   require bytes.size >= header_size
 
@@ -72,12 +72,17 @@ pub fn Header.decode(format: Format, offset: Size, bytes: [u8]) -> Header? {
     record_checksum: bytes.load_le32(4),
   }
 
-  if header.fragment_size() > format.room_at(offset) { return none }
+  if not header.fits(format.room_at(offset)) { return none }
   if bytes.load_le32(0) != header.checksum(format, offset) { return none }
   header
 }
 
 pub fn Header.fragment_size(self) -> Size { header_size + Int(@payload_size) }
+
+// No fragment crosses a block boundary, and a record is only split at one.
+pub fn Header.fits(self, room: Size) -> Bool {
+  if @kind.ends_record { @fragment_size() <= room } else { @fragment_size() == room }
+}
 
 pub spec fn Header.is_stored_as(self, format: Format, offset: Int, bytes: [u8]) -> Bool {
   code = layout.kind_code(@kind.starts_record, @kind.ends_record)

@@ -1,4 +1,4 @@
-const sample = Header { kind: :first, payload_size: 5, record_checksum: 0x0403_0201 }
+const sample = Header { kind: :last, payload_size: 5, record_checksum: 0x0403_0201 }
 const small = Format { block_size: 32, log_id: 7 }
 
 test "a header reads back exactly when its fragment fits" (
@@ -7,7 +7,8 @@ test "a header reads back exactly when its fragment fits" (
   log_id: u32,
 ) {
   format = Format { log_id }
-  fits = offset % 32_768 + 11 + Int(header.payload_size) <= 32_768
+  end = offset % 32_768 + 11 + Int(header.payload_size)
+  fits = end == 32_768 or (end < 32_768 and header.kind is :whole | :last)
   decoded = Header.decode(format, offset, header.encode(format, offset))
   expect decoded == if fits { some(header) } else { none }
 }
@@ -15,6 +16,12 @@ test "a header reads back exactly when its fragment fits" (
 test "a fragment may end at a block boundary, but not cross it" {
   expect Header.decode(small, 16, sample.encode(small, 16)) == sample
   expect Header.decode(small, 17, sample.encode(small, 17)) is none
+}
+
+test "a fragment that doesn't end its record has to fill its block" {
+  header = Header { ..sample, kind: each(:first, :middle) }
+  expect Header.decode(small, 16, header.encode(small, 16)) == header
+  expect Header.decode(small, 15, header.encode(small, 15)) is none
 }
 
 test "a header with any bit flipped is rejected" {

@@ -66,6 +66,8 @@ pub fn Header.encode(self, format: Format, offset: Size) -> [u8; header_size] {
 pub fn Header.decode(format: Format, offset: Size, bytes: [u8]) -> Header? {
   require bytes.size >= header_size
 
+  claim if result is some(found) { found.is_valid_at(format, offset, bytes) }
+
   header = Header {
     kind: try kind_with_code(bytes[10]),
     payload_size: bytes.load_le16(8),
@@ -84,7 +86,14 @@ pub fn Header.fits(self, room: Size) -> Bool {
   if @kind.ends_record { @fragment_size() <= room } else { @fragment_size() == room }
 }
 
-pub spec fn Header.is_stored_as(self, format: Format, offset: Int, bytes: [u8]) -> Bool {
+// Whether `bytes`, found at `offset`, start with this header, and it fits there.
+pub spec fn Header.is_valid_at(self, format: Format, offset: Size, bytes: [u8]) -> Bool {
+  bytes.size >= header_size
+    and @is_stored_as(format, offset, bytes[..header_size])
+    and @fits(format.room_at(offset))
+}
+
+spec fn Header.is_stored_as(self, format: Format, offset: Int, bytes: [u8]) -> Bool {
   code = layout.kind_code(@kind.starts_record, @kind.ends_record)
   layout.is_header(format, offset, bytes, @record_checksum, @payload_size, code)
 }

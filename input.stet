@@ -12,8 +12,20 @@ pub type Input {
 
   // Whether the log is known to end with these bytes.
   pub readonly is_closed: Bool,
+
+  // Every byte that was ever pushed, so that claims can say what the log holds.
+  pub readonly pushed: ProofOnly<List<u8>> = proof_only([]),
 }
   claim @used <= @buffer.size and @end - @offset == @buffer.size - @used
+  claim @origin() <= @offset and @between(@offset, @end) == @buffer[@used..]
+
+// The offset in the log of the first byte that was pushed.
+pub spec fn Input.origin(self) -> Int { @end - @pushed.size }
+
+// The bytes that were pushed for the offsets from `start` up to `end`.
+pub spec fn Input.between(self, start: Int, end: Int) -> [u8] {
+  if @origin() <= start <= end <= @end { @pushed[start - @origin()..end - @origin()] } else { [] }
+}
 
 pub fn Input.new(offset: Size) -> Input {
   Input { buffer: [], used: 0, offset, end: offset, is_closed: false }
@@ -22,8 +34,9 @@ pub fn Input.new(offset: Size) -> Input {
 pub fn Input.bytes(self) -> [u8] { @buffer[@used..] }
 
 pub fn Input.push(edit self, bytes: [u8]) {
-  claim @bytes() == (old self).bytes() + bytes
+  claim @bytes() == (old self).bytes() + bytes and @pushed == old @pushed + bytes
 
+  @pushed = proof_only(@pushed + bytes)
   @end = offset_after(@end, bytes.size)
 
   // Waiting until half is used keeps the cost of moving the rest down linear in the log's size.

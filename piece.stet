@@ -21,6 +21,8 @@ pub fn Piece.size(self) -> Size {
 // soon to tell. `is_final` says that the log ends where they do.
 pub fn piece_at(format: Format, offset: Size, bytes: [u8], is_final: Bool) -> Piece? {
   claim if result is some(piece) { 0 < piece.size() <= min(bytes.size, format.room_at(offset)) }
+  claim if result is some(:fragment(found)) { found.is_valid_at(format, offset, bytes) }
+  claim if result is some(:padding(_)) { offset % format.block_size != 0 }
 
   room = format.room_at(offset)
   rest = bytes.first_items(room)

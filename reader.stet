@@ -5,6 +5,7 @@ import ./events { Cause, Ending, Event, Record, Skip }
 import ./format { Format }
 import ./header { Header, header_size }
 import ./input { Input }
+import ./layout
 import ./piece { is_all_zeros, piece_at }
 
 // What the reader has just passed.
@@ -43,12 +44,44 @@ pub type Reader {
   // A range that may still grow, so it isn't reported until a record starts or the log ends.
   skip: Skip? = none,
 }
-  claim @settled <= @input.offset
+  claim every pub method {
+    @format == old @format
+      and @start == old @start
+      and @end == old @end
+      and @settled >= old @settled
+  }
+  claim @input.origin() <= @settled <= @input.offset
+  claim if @stage is :seeking {
+    @phase is :between_records and @settled == @input.offset
+  } else {
+    @start <= @settled
+  }
+  claim if @phase is :in_record {
+    @stage is :anchored
+      and @settled < @end
+      and @record_checksum == crc.crc32c_of(0, @record)
+      and @has_just_read(@settled, @record, false)
+  }
+
+// Whether the bytes from `start` up to the first unused one are the fragments of `record`.
+spec fn Reader.has_just_read(self, start: Int, record: [u8], is_complete: Bool) -> Bool {
+  layout.holds_record(@format, start, @input.between(start, @input.offset), record, is_complete)
+}
+
+// Whether a record is all there in the log, starts in this reader's range, and is now settled.
+spec fn Reader.may_deliver(self, record: Record) -> Bool {
+  @has_just_read(record.offset, record.bytes, true)
+    and @start <= record.offset < @end
+    and record.offset < @settled
+    and @settled == @input.offset
+}
 
 // Reads from `offset` to the end of the log, and needs no earlier byte. Fragments can only be found
 // from the start of their block, so it reports the bytes before the next boundary as skipped.
 // Unless `offset` is 0, it can only say how the log ends if it sees a record start.
 pub fn Reader.new(format: Format, offset: Size = 0) -> Reader {
+  claim result.format == format and result.input.origin() == offset
+
   stage: Stage = if offset == 0 { :anchored } else { :unanchored }
   Reader { format, input: Input.new(offset), stage, phase: :in_garbage, settled: offset }
 }
@@ -61,6 +94,8 @@ pub fn Reader.new(format: Format, offset: Size = 0) -> Reader {
 pub fn Reader.for_range(format: Format, start: Size, end: Size = Size.largest()) -> Reader {
   require start <= end
 
+  claim result.format == format and result.start == start and result.end == end
+
   offset = format.block_start(start)
   stage: Stage = if start == 0 and end > 0 { :anchored } else { :seeking }
   Reader { format, input: Input.new(offset), start, end, stage, settled: offset }
@@ -69,6 +104,8 @@ pub fn Reader.for_range(format: Format, start: Size, end: Size = Size.largest())
 // Gives the reader the log's next bytes, in a chunk of any size.
 pub fn Reader.push(edit self, bytes: [u8]) {
   require not @input.is_closed
+
+  claim @input.pushed == old @input.pushed + bytes and @input.end == old @input.end + bytes.size
 
   @input.push(bytes)
 }
@@ -80,12 +117,18 @@ pub fn Reader.close(edit self) { @input.close() }
 pub fn Reader.next(edit self) -> Event {
   claim terminates
   claim never panics
+  claim @input.pushed == old @input.pushed and @input.end == old @input.end
   claim if result is :needs_bytes(offset) { offset == @input.end and not @input.is_closed }
+
+  // What's settled only grows, so no record is delivered twice, or cut off by resuming.
+  claim if result is :record(record) { @may_deliver(record) and record.offset >= old @settled }
+  claim if result is :end_of_log(ending) { ending.resume_at >= @settled }
 
   if @stage is :seeking and @seek() is some(event) { return event }
   if @phase is :in_garbage { @skip_partial_block() }
 
   loop {
+    invariant @stage is not :seeking and @settled >= old @settled
     decreases @input.end - @input.offset
 
     piece = piece_at(@format, @input.offset, @input.bytes(), @input.is_closed) else {
@@ -94,7 +137,7 @@ pub fn Reader.next(edit self) -> Event {
 
     match piece {
       :fragment(header) => {
-        if header.kind.starts_record and @start_record() is some(event) { return event }
+        if header.kind.starts_record and @before_record() is some(event) { return event }
         if @add_fragment(header) is some(record) { return :record(record) }
       }
       :padding(size) => {
@@ -115,7 +158,14 @@ pub fn Reader.next(edit self) -> Event {
 
 // Moves to the first record that starts in the range, or returns why it couldn't.
 fn Reader.seek(edit self) -> Event? {
+  proved require @stage is :seeking
+
+  claim if result is none { @stage is :anchored }
+  claim @settled >= old @settled
+
   while @input.offset < @end {
+    invariant @stage is :seeking and @phase is :between_records
+    invariant old @settled <= @settled and @settled == @input.offset
     decreases @input.end - @input.offset
 
     piece = piece_at(@format, @input.offset, @input.bytes(), @input.is_closed) else {
@@ -136,6 +186,8 @@ fn Reader.seek(edit self) -> Event? {
 
 // Skips as much as there is of a block that the reader was started in the middle of.
 fn Reader.skip_partial_block(edit self) {
+  proved require @stage is not :seeking
+
   size = min(@format.next_boundary(@input.offset) - @input.offset, @input.bytes().size)
   if size > 0 {
     @skip_over(size, :partial_block)
@@ -143,26 +195,31 @@ fn Reader.skip_partial_block(edit self) {
   }
 }
 
-// Prepares for a record that starts at the next byte. If something has to be reported first, this
-// returns it, and the next call comes back to the same fragment.
-fn Reader.start_record(edit self) -> Event? {
+// Returns what has to be reported before a record that starts at the next byte, if anything. The
+// reader's next call then comes back to the same fragment.
+fn Reader.before_record(edit self) -> Event? {
   if @settled < @input.offset { @skip_over(0, :missing_end) }
   if @skip.take() is some(skip) { return :skipped(skip) }
-  if @input.offset >= @end { return :end_of_range }
-
-  @stage = :anchored
-  @phase = :in_record
-  @record.clear()
-  @record_checksum = 0
-  none
+  if @input.offset >= @end { :end_of_range } else { none }
 }
 
 // Uses up the fragment at the next byte, and returns the record that it completes, if any.
 fn Reader.add_fragment(edit self, header: Header) -> Record? {
   require header.fragment_size() <= @input.bytes().size
+  proved require header.is_valid_at(@format, @input.offset, @input.bytes())
+  proved require @stage is not :seeking
+  proved require if header.kind.starts_record { @settled == @input.offset and @settled < @end }
+
+  claim if result is some(record) { @may_deliver(record) and record.offset == old @settled }
+  claim @input.offset == old @input.offset + header.fragment_size()
+  claim @stage is not :seeking and @settled >= old @settled
 
   size = header.fragment_size()
-  if @phase is not :in_record {
+  if header.kind.starts_record {
+    @stage = :anchored
+    @record.clear()
+    @record_checksum = 0
+  } else if @phase is not :in_record {
     @skip_over(size, :missing_start)
     return none
   }
@@ -173,6 +230,17 @@ fn Reader.add_fragment(edit self, header: Header) -> Record? {
     return none
   }
 
+  proof layout.add_fragment(
+    @format,
+    @settled,
+    @input.between(@settled, @input.offset),
+    @record,
+    @input.bytes()[..header_size],
+    payload,
+    header.kind.ends_record,
+  )
+
+  @phase = :in_record
   @record.extend(payload)
   @record_checksum = header.record_checksum
   @input.advance(size)

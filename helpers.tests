@@ -30,7 +30,12 @@ pub fn events_of(take reader: Reader, log: [u8], chunk_size: Size = 1 << 16) -> 
   loop {
     event = running.next()
     if event is :needs_bytes(at) {
-      if at < log.size { running.push(log[at..].first_items(chunk_size)) } else { running.close() }
+      if at < log.size {
+        running.push(at, log[at..].first_items(chunk_size))
+      } else {
+        running.close()
+      }
+
       continue
     }
 

@@ -101,9 +101,10 @@ pub fn Reader.for_range(format: Format, start: Size, end: Size = Size.largest())
   Reader { format, input: Input.new(offset), start, end, stage, settled: offset }
 }
 
-// Gives the reader the log's next bytes, in a chunk of any size.
-pub fn Reader.push(edit self, bytes: [u8]) {
-  require not @input.is_closed
+// Gives the reader the log's next bytes, in a chunk of any size. They have to start at the offset
+// that it asked for, or follow the last chunk. Bytes from anywhere else would all look damaged.
+pub fn Reader.push(edit self, offset: Size, bytes: [u8]) {
+  require offset == @input.end and not @input.is_closed
 
   claim @input.pushed == old @input.pushed + bytes and @input.end == old @input.end + bytes.size
 

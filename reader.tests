@@ -21,10 +21,10 @@ test "records around the size of a real block read back" {
 test "a record is delivered as soon as its last byte arrives" {
   log = write_sizes(small, [3, 30])
   var reader = Reader.new(small)
-  reader.push(log.bytes[..13])
+  reader.push(0, log.bytes[..13])
   expect reader.next() == :needs_bytes(13)
-  reader.push(log.bytes[13..20])
-  reader.push(log.bytes[20..])
+  reader.push(13, log.bytes[13..20])
+  reader.push(20, log.bytes[20..])
   expect reader.next() == :record(log.records[0])
   expect reader.next() == :record(log.records[1])
   expect reader.next() == :needs_bytes(log.bytes.size)
@@ -32,7 +32,7 @@ test "a record is delivered as soon as its last byte arrives" {
 
 test "the ending is repeated for as long as it's asked for" {
   var reader = Reader.new(small)
-  reader.push("torn")
+  reader.push(0, "torn")
   reader.close()
   for _ in 0..2 {
     expect reader.next() == :end_of_log(Ending { resume_at: 0, unfinished_size: 4 })
@@ -104,6 +104,6 @@ test "a reader of a range asks for no more of the log than it needs" {
   log = write_sizes(small, [3, 200, 3])
   var reader = Reader.for_range(small, 40, 90)
   expect reader.next() == :needs_bytes(32)
-  reader.push(log.bytes[32..96])
+  reader.push(32, log.bytes[32..96])
   for _ in 0..2 { expect reader.next() == :end_of_range }
 }

@@ -39,7 +39,7 @@ pub fn drain<E>(
       :needs_bytes(offset) => {
         size = read_at(offset, edit chunk)
         bytes = chunk.slice(0, size) else panic("read_at returns how many bytes it copied")
-        if bytes.is_empty() { reader.close() } else { reader.push(bytes) }
+        if bytes.is_empty() { reader.close() } else { reader.push(offset, bytes) }
       }
       :end_of_log(ending) => return ending
       :end_of_range => return none

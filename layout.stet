@@ -100,7 +100,4 @@ pub proof fn add_fragment(
 
 proof fn checksum_continues(first: [u8], second: [u8]) {
   claim crc32c_of(crc32c_of(0, first), second) == crc32c_of(0, first + second)
-
-  crc.register_after_split(0xffff_ffff, 0x82f6_3b78, first + second, first.size, second.size)
-  crc.register_after_prefix(0xffff_ffff, 0x82f6_3b78, first + second, first.size, first.size)
 }

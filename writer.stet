@@ -38,6 +38,8 @@ pub fn Writer.append(edit self, edit out: List<u8>, record: [u8]) -> Size {
     invariant out.size == padded.size + @position - start and out[..padded.size] == padded
     invariant start <= @position and (written == 0) == (@position == start)
     invariant record_checksum == crc.crc32c_of(0, record[..written])
+
+    // The fragments so far hold the part that's written, and each pass adds one more.
     invariant if written > 0 {
       layout.holds_record(@format, start, out[padded.size..], record[..written], false)
     }

@@ -72,6 +72,42 @@ test "a write that's cut short is unfinished, and not damage" {
     == Found { records: log.records[..1], skips: [], ending }
 }
 
+test "zeros where the final write should be are unfinished too" {
+  var log = write_sizes(small, [3, 52])
+  log.bytes[each(14, 32, 64, 96)..].fill(0)
+  ending = Ending { resume_at: 14, unfinished_size: 96 }
+  expect read_log(small, log.bytes) == Found { records: log.records[..1], skips: [], ending }
+}
+
+test "a wiped block before an unfinished write is still damage" {
+  var log = write_sizes(small, [21, 21, 21])
+  log.bytes[32..64].fill(0)
+  found = read_log(small, log.bytes[..each(70, 90)])
+  expect found.skips == [Skip { start: 32, end: 64, cause: :bad_header }]
+  expect found.ending?.resume_at == 64
+}
+
+test "a damaged size in the last header isn't taken for an unfinished write" {
+  var log = write_sizes(small, [3])
+  log.bytes[8] = 20
+  skips = [Skip { start: 0, end: 14, cause: :bad_header }]
+  expect read_log(small, log.bytes) == Found { records: [], skips, ending: clean_end(32) }
+}
+
+test "a record that's abandoned for another is skipped" {
+  bytes = write_sizes(small, [40]).bytes[..32] + write_sizes(small, [21, 3]).bytes[32..]
+  found = read_log(small, bytes)
+  expect found.records.map(record => record.offset) == [32]
+  expect found.skips == [Skip { start: 0, end: 32, cause: :missing_end }]
+}
+
+test "to a reader with another format, the whole log is damage" {
+  log = write_sizes(small, [3, 52, 3])
+  skips = [Skip { start: 0, end: 124, cause: :bad_header }]
+  expect read_log(each(Format { ..small, log_id: 1 }, Format { block_size: 64 }), log.bytes)
+    == Found { records: [], skips, ending: clean_end(128) }
+}
+
 // The records are at 0, 14 and 110.
 test "a reader that starts in the middle of a block or a record says what it passed over" {
   log = write_sizes(small, [3, 52, 3])

@@ -12,3 +12,15 @@
 4. Readers of adjacent byte ranges deliver each intact record exactly once between them.
 5. If I resume where the reader says, I lose no record that could be read, and what I append can be read.
 6. No bytes, however ruined, crash or hang the reader.
+
+## Other rules
+- A damaged payload loses only its own record. A damaged header loses the rest of its block.
+- Damage means bytes that changed in place, or a file that was cut or grew. A fragment is only valid at its own offset, so inserting or removing bytes loses all that follows, and logs can't be concatenated.
+- A log that ends in zeros, from where a header should be, has an unfinished write. A wiped last block looks the same, so it's reported that way too.
+- A final fragment that's all there but fails its checksum is damage, even if a power cut caused it.
+- Padding isn't checked, and damage to it isn't reported.
+- A record may be empty.
+- A range is from its start up to, but not including, its end. A record belongs to the range that has the first byte of its first header.
+- A reader that starts after offset 0 and sees no record start gives no position for resuming. Start it earlier.
+- A file that can't be cut can be filled with zeros up to `format.next_boundary(size)`, and resumed there. Its unfinished record is then skipped, or delivered if all that it lacked was zeros.
+- With the wrong Format, a reader reports the whole log as damaged. Resuming with it then could cut off up to 10 bytes, or zeros, at the end.

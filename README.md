@@ -1,2 +1,82 @@
 # recordlog
-A Stet package that lays records of any size across fixed, checksummed blocks, so that a reader can start anywhere, step over damage and recognize an unfinished final write.
+A Stet package that lays records of any size across fixed, checksummed blocks, so that a reader can start anywhere, step over damage and recognize an unfinished final write. It works on bytes and does no input or output itself.
+
+Add it with `stet add PATH_TO_THIS_FOLDER local/recordlog`. This program, whose limits need `may edit orders.log`, recovers a log, prints its records and appends another:
+
+```stet
+import io
+import local/recordlog { Format, Writer }
+
+fn main() {
+  format = Format {}
+  file = io.open_to_write("orders.log")  // This assumes that there's no other writer.
+  ending = recordlog.recover(
+    format,
+    (at, edit into) => file.read_at(at, edit into),
+    record => Console.print("{record.offset}: {record.bytes.utf8_lossy()}"),
+    skip => Log.line("{skip}"),
+  )
+
+  // This cuts off an unfinished write, or fills up a last block that's too damaged to add to.
+  file.resize(ending.resume_at)
+
+  var writer = Writer.new(format, ending.resume_at), bytes = List<u8>()
+  _ = writer.append(edit bytes, "two teas")
+  file.add(bytes)
+  file.sync()
+}
+```
+
+| Call | What it does |
+|-|-|
+| `Format { block_size, log_id }` | A log's settings, which its writer and readers must share. Blocks are 32 KiB unless you choose another power of two from 16 to 65,536. Logs with different ids reject each other's bytes. |
+| `Writer.new(format, position)` | Starts a log, or continues one at `resume_at`. |
+| `writer.append(edit out, record)` | Adds a record's bytes to `out`, and returns its offset in the log. |
+| `recover(format, read_at, on_record, on_skip)` | Reads a whole log, and returns its `Ending { resume_at, unfinished_size }`. |
+| `Reader.new(format, offset)` | Takes bytes from any offset, and delivers the records from the next block boundary on. |
+| `Reader.for_range(format, start, end)` | Delivers the records that start in a range. It reads from the start of the range's first block, and past `end` as far as the next record. |
+| `drain(edit reader, read_at, on_record, on_skip)` | Runs either reader to its end. It returns the `Ending`, or none if this reader can't tell how the log ends. |
+| `reader.push(offset, bytes)`, `close()`, `next()` | Drive a reader yourself, as for a stream or a growing file. `next` returns `:record`, `:skipped`, `:needs_bytes(offset)`, `:end_of_log` or `:end_of_range`. |
+
+## The demo
+demo/main.stet keeps lines of text in a log. Unlike the example above, it locks the file and undoes a failed write.
+
+    stet build demo/main.stet -o tmp/demo
+    printf 'one\ntwo\nthree\n' | tmp/demo append tmp/log
+    tmp/demo read tmp/log --end 20      # one, two
+    tmp/demo read tmp/log --start 20    # three
+    truncate -s 42 tmp/log              # as if it had crashed
+    echo four | tmp/demo append tmp/log # removing an unfinished write at 28
+    tmp/demo read tmp/log               # one, two, four
+
+bench/main.stet times the package in memory. On one core, it read 100-byte records at about 1.8 GB/s and wrote them at 3 GB/s. A reader holds one record in memory, and the bytes that it hasn't used yet.
+
+## The format
+A record is one *whole* fragment, or a *first*, any number of *middle* and a *last*. It's only split at block boundaries. If a block has 11 bytes or fewer left, they're padding. Each fragment has this header before its payload, with numbers in little-endian order:
+
+| Bytes | Field |
+|-|-|
+| 0..4 | CRC-32C of bytes 4..11, then the header's offset in the log (8 bytes), the log id (4) and the block size (4) |
+| 4..8 | CRC-32C of the record, from its first byte to the end of this fragment |
+| 8..10 | The payload's size |
+| 10 | 1 whole, 2 first, 3 middle, 4 last |
+
+The first checksum ties a fragment to its place, and the second ties it to the fragments before it. They catch accidents, and miss random damage about once in 2^32 times. They don't stop someone who can edit the file.
+
+## What's proved
+layout.stet states the format apart from the code. For all inputs:
+- The writer lays each record out in that format, and no fragment crosses a block boundary.
+- A reader delivers a record only if the bytes that it was given hold all of that record's fragments, in order, with the right checksums.
+- A reader delivers only records that start in its range, in order, and none of them twice.
+- The position that a reader gives for resuming doesn't cut into a record that it delivered.
+- `Reader.next` always returns and never panics, whatever the bytes are.
+
+## What's only tested
+The proofs don't say that a reader delivers anything. These are tested, mostly on logs that are damaged at random (rules.tests):
+- Every intact record is delivered, so damage to one block loses only records that touch it.
+- Readers of adjacent ranges report, between them, just the records, skipped ranges and ending that one reader would.
+- Every byte is in a record, a skipped range, the unfinished write or padding, and damage is told from an unfinished write.
+- Records that are appended after resuming can be read, along with all that could be read before.
+- `drain`, `recover` and the demo work. The demo is also tried under simulated kills and power cuts, and on a real file with a record of 128 MiB.
+
+A caller's mistakes are checked at run time, and panic: a range that ends before it starts, a push at the wrong offset or after `close`, a count from `read_at` that's outside its buffer, and a log of more than 2^56 bytes.

@@ -58,4 +58,12 @@ pub fn read_log(format: Format, log: [u8]) -> Found {
   sort_events(events_of(Reader.new(format), log))
 }
 
+// Acts as a `read_at` that copies at most `limit` bytes at a time, as a pipe might.
+pub fn copy_some(log: [u8], limit: Size, offset: Size, edit into: [u8]) -> Int {
+  if offset >= log.size { return 0 }
+  bytes = log[offset..].first_items(min(limit, into.size))
+  into[..bytes.size].copy_from(bytes)
+  bytes.size
+}
+
 pub fn clean_end(resume_at: Size) -> Ending { Ending { resume_at, unfinished_size: 0 } }

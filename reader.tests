@@ -1,3 +1,4 @@
+import ./recordlog { Writer }
 import ./helpers {
   Found, clean_end, events_of, read_log, small, sort_events, write_all, write_sizes,
 }
@@ -142,4 +143,36 @@ test "a reader of a range asks for no more of the log than it needs" {
   expect reader.next() == :needs_bytes(32)
   reader.push(32, log.bytes[32..96])
   for _ in 0..2 { expect reader.next() == :end_of_range }
+}
+
+// Each log is written from one block before `boundary`, and its second record crosses that.
+test "records read back far into a log" {
+  boundary = each(1 << 31, 1 << 32, 1 << 48, (1 << 56) - 64)
+  start = boundary - 32
+  var writer = Writer.new(small, start), bytes = List<u8>()
+  records = [3, 20, 3].map(size => {
+    contents = List.filled(size, u8(size))
+    Record { offset: writer.append(edit bytes, contents), bytes: contents }
+  })
+
+  var reader = if each(false, true) {
+    Reader.new(small, start)
+  } else {
+    Reader.for_range(small, start)
+  }
+
+  reader.push(start, bytes)
+  reader.close()
+  for record in records { expect reader.next() == :record(record) }
+  expect reader.next() == :end_of_log(clean_end(writer.position))
+}
+
+test "one byte that isn't zero makes a wiped last block damage, wherever it is" {
+  format = Format { block_size: each(32_768, 65_536) }
+  var log = write_sizes(format, [3])
+  log.bytes.grow_to(format.block_size, 0)
+  log.bytes[each(14, 25, 142, 4110, 30_000, format.block_size - 1)] = 1
+  skips = [Skip { start: 14, end: format.block_size, cause: :bad_header }]
+  expect read_log(format, log.bytes)
+    == Found { records: log.records, skips, ending: clean_end(format.block_size) }
 }

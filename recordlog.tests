@@ -1,20 +1,14 @@
-import ./helpers { clean_end, small, write_sizes }
+import ./helpers { clean_end, copy_some, small, write_sizes }
 
 type Unreadable { offset: Int }
-
-// Copies only a few bytes at a time, as a pipe might.
-fn copy_some(log: [u8], offset: Size, edit into: [u8]) -> Int {
-  bytes = log[offset..].first_items(5)
-  into[..bytes.size].copy_from(bytes)
-  bytes.size
-}
 
 test "recovery passes on each record and skipped range" {
   var log = write_sizes(small, [3, 52, 3]), records = List<Record>(), skips = List<Skip>()
   log.bytes[50] ^= 1
+  limit = each(1..=125)
   ending = recover(
     small,
-    (offset, edit into) => copy_some(log.bytes, offset, edit into),
+    (offset, edit into) => copy_some(log.bytes, limit, offset, edit into),
     record => records.push(record),
     skip => skips.push(skip),
   )
@@ -26,10 +20,11 @@ test "recovery passes on each record and skipped range" {
 
 test "a range that ends before the last record has no ending" {
   log = write_sizes(small, [3, 52, 3])
+  limit = each(1, 5, 200)
   var reader = Reader.for_range(small, 1, 20), records = List<Record>()
   ending = drain(
     edit reader,
-    (offset, edit into) => copy_some(log.bytes, offset, edit into),
+    (offset, edit into) => copy_some(log.bytes, limit, offset, edit into),
     record => records.push(record),
     _ => {},
   )

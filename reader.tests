@@ -147,7 +147,7 @@ test "a reader of a range asks for no more of the log than it needs" {
 
 // Each log is written from one block before `boundary`, and its second record crosses that.
 test "records read back far into a log" {
-  boundary = each(1 << 31, 1 << 32, 1 << 48, (1 << 56) - 64)
+  boundary = each(1 << 31, 1 << 32, 1 << 48, (1 << 56) - (1 << 20))
   start = boundary - 32
   var writer = Writer.new(small, start), bytes = List<u8>()
   records = [3, 20, 3].map(size => {

@@ -38,8 +38,10 @@ fn damage(edit rng: random.Rng, format: Format, edit log: List<u8>) {
 
 fn for_each_sample<E>(seed: u64, check: fn(Sample, edit random.Rng) fails E) fails E {
   var rng = random.new(seed)
-  for _ in 0..20 {
-    format = Format { block_size: 16 << rng.below(4), log_id: u32(rng.below(3)) }
+  for round in 0..21 {
+    // Small blocks have the most edges, and large ones are slow, so just one sample has those.
+    doublings = if round < 20 { rng.below(4) } else { 4 + rng.below(9) }
+    format = Format { block_size: 16 << doublings, log_id: u32(rng.below(3)) }
     written = write_all(format, List.filled_by(rng.below(12), _ => random_record(edit rng, format)))
     var damaged = copy written.bytes
     for _ in 0..rng.below(4) { damage(edit rng, format, edit damaged) }
@@ -118,6 +120,30 @@ test "a reader from any offset delivers the records from the next boundary on" (
       == read_log(sample.format, sample.damaged).records.filter(record => record.offset >= boundary)
     expect found.ending == read_log(sample.format, sample.damaged).ending
       or (found.ending is none and found.records.is_empty())
+  })
+}
+
+// Whether a crash could have left the bytes from `start` on: they have undamaged headers of one
+// record, up to a place where there are only zeros, or too few bytes to tell.
+fn Sample.looks_unfinished(self, start: Int) -> Bool {
+  var at = start
+  while at + 11 <= @damaged.size and @damaged[at..].any(byte => byte != 0) {
+    // This starts earlier if it was damaged as well as torn.
+    record = @written.records.filter(other => other.offset <= start).last() else return false
+    boundary = (at + 1).round_up(@format.block_size)
+    has_last_fragment = end_of(@format, record) <= min(boundary, @damaged.size)
+    if has_last_fragment or not @is_unchanged(at, at + 11) { return false }
+    at = boundary
+  }
+
+  true
+}
+
+test "resuming cuts off only what looks like an unfinished write" (seed: u64) {
+  for_each_sample(seed, (sample, edit _rng) => {
+    ending = read_log(sample.format, sample.damaged).ending else panic("a whole log has an ending")
+    expect ending.unfinished_size == max(sample.damaged.size - ending.resume_at, 0)
+    expect sample.looks_unfinished(ending.resume_at)
   })
 }
 

@@ -38,6 +38,11 @@ fn main() {
 | `drain(edit reader, read_at, on_record, on_skip)` | Runs either reader to its end. It returns the `Ending`, or none if this reader can't tell how the log ends. |
 | `reader.push(offset, bytes)`, `close()`, `next()` | Drive a reader yourself, as for a stream or a growing file. `next` returns `:record`, `:skipped`, `:needs_bytes(offset)`, `:end_of_log` or `:end_of_range`. |
 
+### Following a growing file across a crash
+**A reader is no longer valid once the writer cuts the file.** It may hold torn bytes that the writer has since replaced. It then skips good records, up to the end of the last block that it had bytes from, and reports them as damage. This applies to any reader that's running at the time, including one in `drain`. Do one of these:
+- Have the writer never cut. After a crash, it fills the file with zeros up to `format.next_boundary(size)`, and resumes there. Readers carry on as they are.
+- Stop the readers while the writer cuts, and replace each with `Reader.for_range(format, last.offset + 1)`, where `last` is the last record that it delivered.
+
 ## The demo
 demo/main.stet keeps lines of text in a log. Unlike the example above, it locks the file and undoes a failed write.
 

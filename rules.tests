@@ -7,10 +7,10 @@ import ./helpers {
 }
 import ./recordlog { Event, Format, Reader, Record, Skip, Writer }
 
-data Sample { format: Format, written: Written, damaged: List<u8> }
+pub data Sample { format: Format, written: Written, damaged: List<u8> }
 
 // Many records end in zeros, since a reader could take those for space that was never written.
-fn random_record(edit rng: random.Rng, format: Format) -> List<u8> {
+pub fn random_record(edit rng: random.Rng, format: Format) -> List<u8> {
   size = rng.below(if rng.below(3) == 0 { 3 * format.block_size } else { 12 })
   zeros_from = rng.below(2 * size + 1)
   List.filled_by(size, at => if at < zeros_from { u8(rng.below(256)) } else { 0 })
@@ -50,7 +50,7 @@ fn for_each_sample<E>(seed: u64, check: fn(Sample, edit random.Rng) fails E) fai
 }
 
 // Returns where a record's last fragment ends, given that each fragment has 11 bytes of header.
-fn end_of(format: Format, record: Record) -> Int {
+pub fn end_of(format: Format, record: Record) -> Int {
   beyond_first_block =
     record.bytes.size - (format.block_size - record.offset % format.block_size - 11)
   later_blocks = max(beyond_first_block, 0).ceil_div(format.block_size - 11)
@@ -61,7 +61,7 @@ fn Sample.is_unchanged(self, start: Int, end: Int) -> Bool {
   @damaged.slice(start, end) == some(@written.bytes[start..end])
 }
 
-fn Sample.is_intact(self, record: Record) -> Bool {
+pub fn Sample.is_intact(self, record: Record) -> Bool {
   block_start = record.offset - record.offset % @format.block_size
   earlier = @written.records.filter(other => block_start <= other.offset < record.offset)
   is_continued = @written.records.any(other => other.offset < block_start < end_of(@format, other))
@@ -147,7 +147,7 @@ test "resuming cuts off only what looks like an unfinished write" (seed: u64) {
   })
 }
 
-fn resized(log: [u8], size: Size) -> List<u8> {
+pub fn resized(log: [u8], size: Size) -> List<u8> {
   List.filled_by(size, at => if at < log.size { log[at] } else { 0 })
 }
 

@@ -9,6 +9,7 @@
 // covers the offset so that bytes which land in the wrong place aren't read a second time.
 
 import crc
+import ./contents { Fragment }
 import ./format { Format }
 import ./layout
 
@@ -67,6 +68,8 @@ pub fn Header.decode(format: Format, offset: Size, bytes: [u8]) -> Header? {
   require bytes.size >= header_size
 
   claim if result is some(found) { found.is_valid_at(format, offset, bytes) }
+  claim contents.parse_header(format, offset, bytes[..header_size])
+    == if result is some(found) { some(found.fragment()) } else { none }
 
   header = Header {
     kind: try kind_with_code(bytes[10]),
@@ -91,6 +94,15 @@ pub spec fn Header.is_valid_at(self, format: Format, offset: Size, bytes: [u8]) 
   bytes.size >= header_size
     and @is_stored_as(format, offset, bytes[..header_size])
     and @fits(format.room_at(offset))
+}
+
+pub spec fn Header.fragment(self) -> Fragment {
+  Fragment {
+    is_first: @kind.starts_record,
+    is_last: @kind.ends_record,
+    checksum: @record_checksum,
+    payload_size: @payload_size,
+  }
 }
 
 spec fn Header.is_stored_as(self, format: Format, offset: Int, bytes: [u8]) -> Bool {

@@ -36,6 +36,9 @@ pub fn Input.bytes(self) -> [u8] { @buffer[@used..] }
 pub fn Input.push(edit self, bytes: [u8]) {
   claim @bytes() == (old self).bytes() + bytes and @pushed == old @pushed + bytes
 
+  // It doesn't pile up the bytes that were used.
+  claim @buffer.size <= 2 * (old self).bytes().size + bytes.size
+
   @pushed = proof_only(@pushed + bytes)
   @end = offset_after(@end, bytes.size)
 

@@ -1,5 +1,6 @@
 // Works out what lies at a place in a block where a fragment could start.
 
+import ./contents
 import ./format { Format }
 import ./header { Header, can_hold_fragment, header_size }
 
@@ -23,6 +24,7 @@ pub fn piece_at(format: Format, offset: Size, bytes: [u8], is_final: Bool) -> Pi
   claim if result is some(piece) { 0 < piece.size() <= min(bytes.size, format.room_at(offset)) }
   claim if result is some(:fragment(found)) { found.is_valid_at(format, offset, bytes) }
   claim if result is some(:padding(_)) { offset % format.block_size != 0 }
+  claim is_piece_at(format, offset, bytes, is_final, result)
 
   room = format.room_at(offset)
   rest = bytes.first_items(room)
@@ -39,4 +41,35 @@ pub fn piece_at(format: Format, offset: Size, bytes: [u8], is_final: Bool) -> Pi
   if is_all_zeros(rest) { :zeros(rest.size) } else { :garbage(rest.size) }
 }
 
-pub fn is_all_zeros(bytes: [u8]) -> Bool { bytes.all(byte => byte == 0) }
+pub fn is_all_zeros(bytes: [u8]) -> Bool {
+  claim result == every byte in bytes { byte == 0 }
+
+  bytes.all(byte => byte == 0)
+}
+
+// Whether `piece` is what the format says that `bytes` start with.
+pub spec fn is_piece_at(
+  format: Format,
+  offset: Int,
+  bytes: [u8],
+  is_final: Bool,
+  piece: Piece?,
+) -> Bool {
+  room = contents.room_at(format, offset)
+  size = min(room, bytes.size)
+  if size == 0 { return piece is none }
+  if room <= 11 { return piece is some(:padding(found)) and found == size }
+  if size < 11 { return piece is none }
+
+  if contents.parse_header(format, offset, bytes[..11]) is some(fragment) {
+    if fragment.size() > size { return piece is none }
+    return piece is some(:fragment(header)) and header.fragment() == fragment
+  }
+
+  if size < room and not is_final { return piece is none }
+  if every byte in bytes[..size] { byte == 0 } {
+    piece is some(:zeros(found)) and found == size
+  } else {
+    piece is some(:garbage(found)) and found == size
+  }
+}

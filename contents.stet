@@ -1,0 +1,91 @@
+// Says, for the proofs, which records any bytes hold, by a plain scan of the whole log at once. It
+// calls none of the writer's or reader's code.
+
+import crc { crc32c_of }
+import ./format { Format }
+import ./layout
+
+pub spec data Entry { offset: Int, bytes: List<u8> }
+
+// The intact records that start from `start` up to `end`, in order, for a scan that begins at `at`.
+// It goes from one fragment to the next, and on to the next block where it finds none.
+pub spec fn intact_records(format: Format, log: [u8], at: Int, start: Int, end: Int) -> [Entry] {
+  decreases log.size - at
+
+  if at >= min(end, log.size) { return [] }
+
+  later = intact_records(format, log, next_place(format, log, at), start, end)
+  if at >= start and record_at(format, log, at, [], true) is some(bytes) {
+    [Entry { offset: at, bytes }] + later
+  } else {
+    later
+  }
+}
+
+pub spec fn next_place(format: Format, log: [u8], at: Int) -> Int {
+  claim at < result <= at + room_at(format, at)
+
+  at + if fragment_at(format, log, at) is some(found) { found.size() } else { room_at(format, at) }
+}
+
+// The record that starts at `at`, if its fragments are all there and check out. If `is_first` is
+// false, its fragments from `at` on are to follow the bytes in `before`.
+pub spec fn record_at(
+  format: Format,
+  log: [u8],
+  at: Int,
+  before: [u8],
+  is_first: Bool,
+) -> List<u8>? {
+  decreases log.size - at
+
+  fragment = try fragment_at(format, log, at)
+  bytes = before + log[at + 11..at + fragment.size()]
+  if fragment.is_first != is_first or fragment.checksum != crc32c_of(0, bytes) { return none }
+  if fragment.is_last { bytes } else { record_at(format, log, at + fragment.size(), bytes, false) }
+}
+
+pub spec data Fragment { is_first: Bool, is_last: Bool, checksum: u32, payload_size: u16 }
+
+pub spec fn Fragment.size(self) -> Int { 11 + Int(@payload_size) }
+
+// The fragment at `at`, if its header checks out and the log has all of its payload.
+pub spec fn fragment_at(format: Format, log: [u8], at: Int) -> Fragment? {
+  if at < 0 or at + 11 > log.size or room_at(format, at) <= 11 { return none }
+  fragment = try parse_header(format, at, log[at..at + 11])
+  if at + fragment.size() <= log.size { fragment } else { none }
+}
+
+// What `bytes` say, if they're a header that belongs at `at`, of a fragment that fits there.
+pub spec fn parse_header(format: Format, at: Int, bytes: [u8]) -> Fragment? {
+  opaque
+
+  claim if result is some(found) {
+    found.size() <= room_at(format, at) and (found.is_last or found.size() == room_at(format, at))
+  }
+
+  if bytes.size != 11 { return none }
+
+  found = Fragment {
+    is_first: bytes[10] is 1 | 2,
+    is_last: bytes[10] is 1 | 4,
+    checksum: bytes.load_le32(4),
+    payload_size: bytes.load_le16(8),
+  }
+
+  code = layout.kind_code(found.is_first, found.is_last)
+  fits =
+    found.size() == room_at(format, at) or (found.is_last and found.size() < room_at(format, at))
+  if fits and layout.is_header(format, at, bytes, found.checksum, found.payload_size, code) {
+    found
+  } else {
+    none
+  }
+}
+
+// How many bytes there are from `at` to the end of its block.
+pub spec fn room_at(format: Format, at: Int) -> Int {
+  claim 0 < result <= format.block_size
+
+  format.block_size - max(at, 0) % format.block_size
+}

@@ -7,15 +7,24 @@ import ./layout
 
 pub spec data Entry { offset: Int, bytes: List<u8> }
 
-// The intact records that start from `start` up to `end`, in order, for a scan that begins at `at`.
-// It goes from one fragment to the next, and on to the next block where it finds none.
-pub spec fn intact_records(format: Format, log: [u8], at: Int, start: Int, end: Int) -> [Entry] {
+// A log's intact records, in order.
+pub spec fn intact_records(format: Format, log: [u8]) -> [Entry] { scan(format, log, 0) }
+
+// Those of `records` that start from `start` up to `end`.
+pub spec fn in_range(records: [Entry], start: Int, end: Int) -> [Entry] {
+  records.filter(record => start <= record.offset < end)
+}
+
+// Goes from `at` to each next fragment, and on to the next block wherever it finds none.
+pub spec fn scan(format: Format, log: [u8], at: Int) -> [Entry] {
   decreases log.size - at
 
-  if at >= min(end, log.size) { return [] }
+  claim every record in result { at <= record.offset < log.size }
 
-  later = intact_records(format, log, next_place(format, log, at), start, end)
-  if at >= start and record_at(format, log, at, [], true) is some(bytes) {
+  if at >= log.size { return [] }
+
+  later = scan(format, log, next_place(format, log, at))
+  if record_at(format, log, at, [], true) is some(bytes) {
     [Entry { offset: at, bytes }] + later
   } else {
     later
@@ -88,4 +97,30 @@ pub spec fn room_at(format: Format, at: Int) -> Int {
   claim 0 < result <= format.block_size
 
   format.block_size - max(at, 0) % format.block_size
+}
+
+// The first block boundary at or after `at`.
+pub spec fn boundary_from(format: Format, at: Int) -> Int {
+  if room_at(format, at) == format.block_size { at } else { at + room_at(format, at) }
+}
+
+// A scan stops at every block boundary, so it may as well begin at one that's before a range.
+pub proof fn scan_can_skip_blocks(
+  format: Format,
+  log: [u8],
+  at: Int,
+  boundary: Int,
+  start: Int,
+  end: Int,
+) {
+  require 0 <= at <= boundary <= start and boundary % format.block_size == 0
+  decreases boundary - at
+
+  claim in_range(scan(format, log, at), start, end)
+    == in_range(scan(format, log, boundary), start, end)
+
+  if at < boundary {
+    prove at + room_at(format, at) <= boundary
+    scan_can_skip_blocks(format, log, next_place(format, log, at), boundary, start, end)
+  }
 }

@@ -27,6 +27,12 @@ pub spec fn Input.between(self, start: Int, end: Int) -> [u8] {
   if @origin() <= start <= end <= @end { @pushed[start - @origin()..end - @origin()] } else { [] }
 }
 
+// Whether all that was pushed came from `log`, and the input wasn't closed before its end.
+pub spec fn Input.is_from(self, log: [u8]) -> Bool {
+  (@pushed.size == 0 or (0 <= @origin() and @end <= log.size and @pushed == log[@origin()..@end]))
+    and (not @is_closed or log.size <= @end)
+}
+
 pub fn Input.new(offset: Size) -> Input {
   Input { buffer: [], used: 0, offset, end: offset, is_closed: false }
 }

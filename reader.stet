@@ -1,12 +1,15 @@
 // Turns a log's bytes back into records. The caller fetches the bytes.
 
+part proofs/reader
+
 import crc
+import ./contents { Entry, in_range, intact_records, scan, record_at }
 import ./events { Cause, Ending, Event, Record, Skip }
 import ./format { Format }
 import ./header { Header, header_size }
 import ./input { Input }
 import ./layout
-import ./piece { is_all_zeros, piece_at }
+import ./piece { Piece, is_all_zeros, is_piece_at, piece_at }
 
 // What the reader has just passed.
 type Phase =
@@ -76,11 +79,61 @@ spec fn Reader.may_deliver(self, record: Record) -> Bool {
     and @settled == @input.offset
 }
 
+// The intact records of `log` that this reader has yet to deliver.
+internal spec fn Reader.remaining(self, log: [u8]) -> [Entry] {
+  at = if @phase is :in_garbage {
+    contents.boundary_from(@format, @input.offset)
+  } else {
+    @input.offset
+  }
+
+  later = in_range(scan(@format, log, at), @start, @end)
+  if @phase is :in_record and record_at(@format, log, at, @record, false) is some(bytes) {
+    [Entry { offset: @settled, bytes }] + later
+  } else {
+    later
+  }
+}
+
+// Whether all that the reader was given came from `log`, and it wasn't closed before the end.
+internal spec fn Reader.is_reading(self, log: [u8]) -> Bool { @input.is_from(log) }
+
+spec fn Reader.is_unused(self) -> Bool { @input.pushed.size == 0 and not @input.is_closed }
+
+// Whether going from `earlier` to this state passed no intact record but `delivered`, in any log
+// that has the bytes which were pushed.
+spec fn Reader.has_passed_only(self, earlier: Reader, delivered: Record?) -> Bool {
+  every log: List<u8> {
+    if @input.is_from(log) {
+      earlier.remaining(log)
+        == if delivered is some(record) {
+          [Entry { offset: record.offset, bytes: record.bytes }] + @remaining(log)
+        } else {
+          @remaining(log)
+        }
+    }
+  }
+}
+
+// Whether there's no record left to deliver. If `is_waiting`, that's only if the log ends here.
+spec fn Reader.has_none_left(self, is_waiting: Bool) -> Bool {
+  every log: List<u8> {
+    if @input.is_from(log) and (log.size <= @input.end or not is_waiting) { @remaining(log) == [] }
+  }
+}
+
 // Reads from `offset` to the end of the log, and needs no earlier byte. Fragments can only be found
 // from the start of their block, so it reports the bytes before the next boundary as skipped.
 // Unless `offset` is 0, it can only say how the log ends if it sees a record start.
 pub fn Reader.new(format: Format, offset: Size = 0) -> Reader {
-  claim result.format == format and result.input.origin() == offset
+  claim result.format == format and result.input.origin() == offset and result.is_unused()
+  claim every log: List<u8> {
+    result.remaining(log)
+      == in_range(intact_records(format, log), contents.boundary_from(format, offset), 1 << 56)
+  } by {
+    boundary = contents.boundary_from(format, offset)
+    contents.scan_can_skip_blocks(format, log, 0, boundary, boundary, 1 << 56)
+  }
 
   stage: Stage = if offset == 0 { :anchored } else { :unanchored }
   Reader { format, input: Input.new(offset), stage, phase: :in_garbage, settled: offset }
@@ -94,7 +147,15 @@ pub fn Reader.new(format: Format, offset: Size = 0) -> Reader {
 pub fn Reader.for_range(format: Format, start: Size, end: Size = Size.largest()) -> Reader {
   require start <= end
 
-  claim result.format == format and result.start == start and result.end == end
+  claim result.format == format
+    and result.start == start
+    and result.end == end
+    and result.is_unused()
+  claim every log: List<u8> {
+    result.remaining(log) == in_range(intact_records(format, log), start, end)
+  } by {
+    contents.scan_can_skip_blocks(format, log, 0, format.block_start(start), start, end)
+  }
 
   offset = format.block_start(start)
   stage: Stage = if start == 0 and end > 0 { :anchored } else { :seeking }
@@ -107,38 +168,60 @@ pub fn Reader.push(edit self, offset: Size, bytes: [u8]) {
   require offset == @input.end and not @input.is_closed
 
   claim @input.pushed == old @input.pushed + bytes and @input.end == old @input.end + bytes.size
+  claim every log: List<u8> { @remaining(log) == (old self).remaining(log) }
 
   @input.push(bytes)
 }
 
 // Says that the log has no more bytes. To follow a log that's still growing, don't call this.
-pub fn Reader.close(edit self) { @input.close() }
+pub fn Reader.close(edit self) {
+  claim @input.is_closed and @input.pushed == old @input.pushed and @input.end == old @input.end
+  claim every log: List<u8> { @remaining(log) == (old self).remaining(log) }
+
+  @input.close()
+}
 
 // Returns the next record or skipped range, in the log's order, or else why there isn't one.
 pub fn Reader.next(edit self) -> Event {
   claim terminates
   claim never panics
   claim @input.pushed == old @input.pushed and @input.end == old @input.end
+  claim @input.is_closed == old @input.is_closed
   claim if result is :needs_bytes(offset) { offset == @input.end and not @input.is_closed }
+
+  // It only asks for bytes when it has less than a block of them left.
+  claim if result is :needs_bytes(_) { @input.bytes().size < @format.block_size }
 
   // What's settled only grows, so no record is delivered twice, or cut off by resuming.
   claim if result is :record(record) { @may_deliver(record) and record.offset >= old @settled }
   claim if result is :end_of_log(ending) { ending.resume_at >= @settled }
+
+  // It delivers the next intact record, and only stops when the bytes so far hold no more.
+  claim @has_passed_only(old self, if result is :record(record) { record } else { none })
+  claim if result is not :record(_) | :skipped(_) { @has_none_left(result is :needs_bytes(_)) }
 
   if @stage is :seeking and @seek() is some(event) { return event }
   if @phase is :in_garbage { @skip_partial_block() }
 
   loop {
     invariant @stage is not :seeking and @settled >= old @settled
+    invariant @has_passed_only(old self, none)
+    invariant if @phase is :in_garbage {
+      @input.offset % @format.block_size == 0 or @input.offset == @input.end
+    }
+
     decreases @input.end - @input.offset
 
     piece = piece_at(@format, @input.offset, @input.bytes(), @input.is_closed) else {
+      proof @has_no_piece()
       return if @input.is_closed { @finish() } else { :needs_bytes(@input.end) }
     }
 
+    proof @passes_piece(piece)
     match piece {
       :fragment(header) => {
         if header.kind.starts_record and @before_record() is some(event) { return event }
+        prove @has_passed_only(old self, none)
         if @add_fragment(header) is some(record) { return :record(record) }
       }
       :padding(size) => {
@@ -163,8 +246,15 @@ fn Reader.seek(edit self) -> Event? {
 
   claim if result is none { @stage is :anchored }
   claim @settled >= old @settled
+  claim @has_passed_only(old self, none)
+  claim if result is some(:needs_bytes(_)) { @input.bytes().size < @format.block_size }
+  claim if result is some(event) {
+    (event == :end_of_range or (event == :needs_bytes(@input.end) and not @input.is_closed))
+      and @has_none_left(event is :needs_bytes(_))
+  }
 
   while @input.offset < @end {
+    invariant @has_passed_only(old self, none)
     invariant @stage is :seeking and @phase is :between_records
     invariant old @settled <= @settled and @settled == @input.offset
     decreases @input.end - @input.offset
@@ -187,7 +277,10 @@ fn Reader.seek(edit self) -> Event? {
 
 // Skips as much as there is of a block that the reader was started in the middle of.
 fn Reader.skip_partial_block(edit self) {
-  proved require @stage is not :seeking
+  proved require @stage is not :seeking and @phase is :in_garbage
+
+  claim @has_passed_only(old self, none) and @phase is :in_garbage
+  claim @input.offset % @format.block_size == 0 or @input.offset == @input.end
 
   size = min(@format.next_boundary(@input.offset) - @input.offset, @input.bytes().size)
   if size > 0 {
@@ -208,12 +301,21 @@ fn Reader.before_record(edit self) -> Event? {
 fn Reader.add_fragment(edit self, header: Header) -> Record? {
   require header.fragment_size() <= @input.bytes().size
   proved require header.is_valid_at(@format, @input.offset, @input.bytes())
+  proved require is_piece_at(
+    @format,
+    @input.offset,
+    @input.bytes(),
+    @input.is_closed,
+    :fragment(header),
+  )
   proved require @stage is not :seeking
+  proved require if @phase is :in_garbage { @input.offset % @format.block_size == 0 }
   proved require if header.kind.starts_record { @settled == @input.offset and @settled < @end }
 
   claim if result is some(record) { @may_deliver(record) and record.offset == old @settled }
   claim @input.offset == old @input.offset + header.fragment_size()
   claim @stage is not :seeking and @settled >= old @settled
+  claim @has_passed_only(old self, result) and @phase is :between_records | :in_record
 
   size = header.fragment_size()
   if header.kind.starts_record {
@@ -274,6 +376,12 @@ fn Reader.skip_over(edit self, size: Size, cause: Cause) {
 
 // Reports on a log that has no whole piece left.
 fn Reader.finish(edit self) -> Event {
+  proved require @input.is_closed and @stage is not :seeking
+  proved require is_piece_at(@format, @input.offset, @input.bytes(), true, none)
+  proved require @has_none_left(false)
+
+  claim @has_none_left(false)
+
   if @phase is :in_zeros and not is_all_zeros(@input.bytes()) { @skip_over(0, :bad_header) }
   if @stage is :unanchored and @settled < @input.end {
     @skip_over(@input.bytes().size, :partial_block)

@@ -181,6 +181,14 @@ pub fn Reader.close(edit self) {
   @input.close()
 }
 
+// Takes what a read at the offset that the reader asked for gave, which is nothing at the log's
+// end.
+internal fn Reader.feed(edit self, offset: Size, bytes: [u8]) {
+  proved require offset == @input.end and not @input.is_closed
+
+  if bytes.is_empty() { @close() } else { @push(offset, bytes) }
+}
+
 // Returns the next record or skipped range, in the log's order, or else why there isn't one.
 pub fn Reader.next(edit self) -> Event {
   claim terminates

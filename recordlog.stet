@@ -5,6 +5,7 @@ pub module
 
 must only panic explicitly
 
+import ./contents { Entry, intact_records }
 import ./events
 import ./format as formats
 import ./reader as readers
@@ -31,15 +32,39 @@ pub fn drain<E>(
   on_record: fn(Record) fails E,
   on_skip: fn(Skip) fails E,
 ) -> Ending? fails E {
+  // It passes on all the intact records that the reader had left, in order, and no others.
+  claim before deliver(record, _) {
+    every log: List<u8> {
+      if (old reader).is_reading(log) and has_only_read(log) {
+        is_next(record, (old reader).remaining(log))
+      }
+    }
+  }
+
+  claim every log: List<u8> {
+    if succeeds and (old reader).is_reading(log) and has_only_read(log) {
+      deliver.calls.size == (old reader).remaining(log).size
+    }
+  }
+
   var chunk = List.filled(chunk_size, u8(0))
   loop {
+    invariant every log: List<u8> {
+      if (old reader).is_reading(log) and has_only_read(log) {
+        all = (old reader).remaining(log)
+        reader.is_reading(log)
+          and deliver.calls.size <= all.size
+          and reader.remaining(log) == all[deliver.calls.size..]
+      }
+    }
+
     match reader.next() {
-      :record(record) => on_record(record)
+      :record(record) => deliver(record, on_record)
       :skipped(skip) => on_skip(skip)
       :needs_bytes(offset) => {
-        size = read_at(offset, edit chunk)
+        size = fetch(offset, edit chunk, read_at)
         bytes = chunk.slice(0, size) else panic("read_at returns how many bytes it copied")
-        if bytes.is_empty() { reader.close() } else { reader.push(offset, bytes) }
+        reader.feed(offset, bytes)
       }
       :end_of_log(ending) => return ending
       :end_of_range => return none
@@ -54,7 +79,44 @@ pub fn recover<E>(
   on_record: fn(Record) fails E,
   on_skip: fn(Skip) fails E,
 ) -> Ending fails E {
+  // It passes on all of the log's intact records, in order, and no others.
+  claim before deliver(record, _) {
+    every log: List<u8> {
+      if has_only_read(log) { is_next(record, intact_records(format, log)) }
+    }
+  }
+
+  claim every log: List<u8> {
+    if succeeds and has_only_read(log) { deliver.calls.size == intact_records(format, log).size }
+  }
+
   var reader = Reader.new(format)
   drain(edit reader, read_at, on_record, on_skip)
     else panic("a reader from 0 reaches the log's end")
+}
+
+// Claims can't name the calls of a callback, so `read_at` and `on_record` are only called here.
+fn fetch<E>(offset: Size, edit chunk: [u8], read_at: fn(Size, edit [u8]) -> Int fails E) -> Int
+    fails E {
+  read_at(offset, edit chunk)
+}
+
+fn deliver<E>(record: Record, on_record: fn(Record) fails E) fails E { on_record(record) }
+
+// Whether each read so far gave some of the bytes of `log`, and only gave none at its end.
+spec fn has_only_read(log: [u8]) -> Bool {
+  every fetch(offset, chunk, _) returned size {
+    if size == 0 {
+      offset >= log.size
+    } else {
+      0 < size <= chunk.size
+        and offset + size <= log.size
+        and chunk[..size] == log[offset..offset + size]
+    }
+  }
+}
+
+// Whether `record` is the first of `records` that hasn't been delivered.
+spec fn is_next(record: Record, records: [Entry]) -> Bool {
+  records.get(deliver.calls.size) == Entry { offset: record.offset, bytes: record.bytes }
 }

@@ -1,6 +1,8 @@
 // Says, for the proofs, which records any bytes hold, by a plain scan of the whole log at once. It
 // calls none of the writer's or reader's code.
 
+part proofs/contents
+
 import crc { crc32c_of }
 import ./format { Format }
 import ./layout
@@ -19,7 +21,7 @@ pub spec fn in_range(records: [Entry], start: Int, end: Int) -> [Entry] {
 pub spec fn scan(format: Format, log: [u8], at: Int) -> [Entry] {
   decreases log.size - at
 
-  claim every record in result { at <= record.offset < log.size }
+  claim every record in result { at <= record.offset < log.size and record.offset >= 0 }
 
   if at >= log.size { return [] }
 
@@ -52,6 +54,17 @@ pub spec fn record_at(
   bytes = before + log[at + 11..at + fragment.size()]
   if fragment.is_first != is_first or fragment.checksum != crc32c_of(0, bytes) { return none }
   if fragment.is_last { bytes } else { record_at(format, log, at + fragment.size(), bytes, false) }
+}
+
+// Where the last fragment of the record at `at` ends.
+pub spec fn record_end(format: Format, log: [u8], at: Int) -> Int {
+  decreases log.size - at
+
+  claim at <= result <= max(at, log.size)
+
+  fragment = fragment_at(format, log, at) else return at
+  end = at + fragment.size()
+  if fragment.is_last { end } else { record_end(format, log, end) }
 }
 
 pub spec data Fragment { is_first: Bool, is_last: Bool, checksum: u32, payload_size: u16 }
@@ -102,25 +115,4 @@ pub spec fn room_at(format: Format, at: Int) -> Int {
 // The first block boundary at or after `at`.
 pub spec fn boundary_from(format: Format, at: Int) -> Int {
   if room_at(format, at) == format.block_size { at } else { at + room_at(format, at) }
-}
-
-// A scan stops at every block boundary, so it may as well begin at one that's before a range.
-pub proof fn scan_can_skip_blocks(
-  format: Format,
-  log: [u8],
-  at: Int,
-  boundary: Int,
-  start: Int,
-  end: Int,
-) {
-  require 0 <= at <= boundary <= start and boundary % format.block_size == 0
-  decreases boundary - at
-
-  claim in_range(scan(format, log, at), start, end)
-    == in_range(scan(format, log, boundary), start, end)
-
-  if at < boundary {
-    prove at + room_at(format, at) <= boundary
-    scan_can_skip_blocks(format, log, next_place(format, log, at), boundary, start, end)
-  }
 }

@@ -1,6 +1,71 @@
 // Proves the rules that take more than one function's claims to state. Nothing imports this file.
 
+import ./contents { intact_records, record_end }
 import ./recordlog { Ending, Format, Reader, Record, Skip }
+
+// Readers of adjacent ranges have, between them, just the records of the joined range. That of the
+// whole log has each intact record once.
+pub proof fn adjacent_ranges_share_the_records(
+  format: Format,
+  log: [u8],
+  start: Size,
+  cut: Size,
+  end: Size,
+) {
+  spec records = intact_records(format, log)
+
+  require start <= cut <= end
+
+  claim Reader.for_range(format, start, cut).remaining(log)
+      + Reader.for_range(format, cut, end).remaining(log)
+    == Reader.for_range(format, start, end).remaining(log)
+  claim if log.size <= end { Reader.for_range(format, 0, end).remaining(log) == records }
+  claim every later in 1..records.size { records[later - 1].offset < records[later].offset }
+
+  contents.ranges_add_up(format, log, 0, start, cut, end)
+}
+
+// Whatever is written over the bytes from `start` up to `end`, a record stays intact if it ends
+// before them, or starts in a later block. So damage to one block loses only records that touch it.
+pub proof fn damage_stays_in_its_blocks(
+  format: Format,
+  log: [u8],
+  damaged: [u8],
+  start: Size,
+  end: Size,
+) {
+  spec boundary = contents.boundary_from(format, end)
+
+  require start <= end <= log.size == damaged.size
+  require log[..start] == damaged[..start] and log[end..] == damaged[end..]
+
+  claim every record in intact_records(format, log) {
+    if record_end(format, log, record.offset) <= start or record.offset >= boundary {
+      intact_records(format, damaged).has(record)
+    }
+  } by {
+    if record.offset >= boundary {
+      contents.scan_can_skip_blocks(format, log, 0, boundary, boundary, log.size)
+      contents.scan_can_skip_blocks(format, damaged, 0, boundary, boundary, log.size)
+      contents.scan_reads_forward(format, log, damaged, end, boundary)
+    } else {
+      contents.scan_reads_no_further(format, log, damaged, 0, record)
+    }
+  }
+}
+
+// Cutting a log short loses no record that ends before the cut.
+pub proof fn a_cut_keeps_earlier_records(format: Format, log: [u8], size: Size) {
+  require size <= log.size
+
+  claim every record in intact_records(format, log) {
+    if record_end(format, log, record.offset) <= size {
+      intact_records(format, log[..size]).has(record)
+    }
+  } by {
+    contents.scan_reads_no_further(format, log, log[..size], 0, record)
+  }
+}
 
 pub data Failure {}
 

@@ -1,7 +1,7 @@
 // Says, for the proofs, which records any bytes hold, by a plain scan of the whole log at once. It
 // calls none of the writer's or reader's code.
 
-part proofs/contents
+part proofs/contents, proofs/appending
 
 import crc { crc32c_of }
 import ./format { Format }
@@ -65,6 +65,25 @@ pub spec fn record_end(format: Format, log: [u8], at: Int) -> Int {
   fragment = fragment_at(format, log, at) else return at
   end = at + fragment.size()
   if fragment.is_last { end } else { record_end(format, log, end) }
+}
+
+// Whether a scan would look for a fragment at `place`, or be in padding there, whatever is added to
+// the log. It wouldn't in the middle of a fragment, or after a bad header in the same block.
+pub spec fn can_append_at(format: Format, log: [u8], place: Int) -> Bool {
+  at = min(place, log.size)
+  place >= 0 and leads_to(format, log, at + room_at(format, at) - format.block_size, place)
+}
+
+spec fn leads_to(format: Format, log: [u8], at: Int, place: Int) -> Bool {
+  decreases place - at
+
+  room = room_at(format, at)
+  if at >= place { return at == place }
+  if room <= 11 { return place <= at + room }
+  if at < 0 or at + 11 > log.size { return false }
+
+  fragment = parse_header(format, at, log[at..at + 11]) else return place == at + room
+  at + fragment.size() <= log.size and leads_to(format, log, at + fragment.size(), place)
 }
 
 pub spec data Fragment { is_first: Bool, is_last: Bool, checksum: u32, payload_size: u16 }

@@ -1,7 +1,42 @@
 // Proves the rules that take more than one function's claims to state. Nothing imports this file.
 
-import ./contents { intact_records, record_end }
-import ./recordlog { Ending, Format, Reader, Record, Skip }
+import ./contents { Entry, can_append_at, intact_records, record_end }
+import ./recordlog { Ending, Format, Reader, Record, Skip, Writer }
+
+// Appending adds its record to those that can be read, and changes no other. It's then safe again.
+pub fn append(edit writer: Writer, edit log: List<u8>, record: [u8]) -> Size {
+  spec format = (old writer).format
+
+  proved require writer.position == log.size and can_append_at(format, log, log.size)
+
+  claim intact_records(format, log)
+    == intact_records(format, old log) + [Entry { offset: result, bytes: record }]
+  claim record_end(format, log, result) == log.size
+  claim writer.format == format
+    and writer.position == log.size
+    and can_append_at(format, log, log.size)
+
+  offset = writer.append(edit log, record)
+  proof contents.adds_one_record(format, old log, log, offset, record)
+  offset
+}
+
+// A new log holds just the records that were appended to it, in order.
+pub fn write_log(format: Format, records: [List<u8>]) -> List<u8> {
+  claim intact_records(format, result).map(entry => entry.bytes) == records
+
+  var writer = Writer.new(format), log = List<u8>()
+  for done, record in records {
+    invariant writer.format == format
+      and writer.position == log.size
+      and can_append_at(format, log, log.size)
+    invariant intact_records(format, log).map(entry => entry.bytes) == records[..done]
+
+    _ = append(edit writer, edit log, record)
+  }
+
+  log
+}
 
 // Readers of adjacent ranges have, between them, just the records of the joined range. That of the
 // whole log has each intact record once.

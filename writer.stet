@@ -6,7 +6,7 @@ import ./header { Header, can_hold_fragment, header_size, kind_of }
 import ./layout
 
 pub type Writer {
-  format: Format,
+  internal readonly format: Format,
 
   // The offset in the log where the next byte of output belongs.
   pub readonly position: Size,

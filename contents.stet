@@ -4,6 +4,7 @@
 part proofs/contents, proofs/appending
 
 import crc { crc32c_of }
+import ./events { Ending }
 import ./format { Format }
 import ./layout
 
@@ -65,6 +66,30 @@ pub spec fn record_end(format: Format, log: [u8], at: Int) -> Int {
   fragment = fragment_at(format, log, at) else return at
   end = at + fragment.size()
   if fragment.is_last { end } else { record_end(format, log, end) }
+}
+
+// Whether `ending` cuts off only an unfinished write, and gives a place where appending is safe.
+pub spec fn is_safe_ending(format: Format, log: [u8], ending: Ending) -> Bool {
+  is_unfinished(format, log, ending.resume_at)
+    and can_append_at(format, log, ending.resume_at)
+    and ending.unfinished_size == max(log.size - ending.resume_at, 0)
+}
+
+// Whether the bytes from `at` on are fragments that don't end a record, if any, and then only
+// zeros, or a header or a fragment that's cut short.
+pub spec fn is_unfinished(format: Format, log: [u8], at: Int) -> Bool {
+  decreases log.size - at
+
+  if at < 0 { return false }
+  if at + 11 > log.size or are_zeros_from(log, at) { return true }
+
+  fragment = parse_header(format, at, log[at..at + 11]) else return false
+  end = at + fragment.size()
+  end > log.size or (not fragment.is_last and is_unfinished(format, log, end))
+}
+
+pub spec fn are_zeros_from(log: [u8], at: Int) -> Bool {
+  every later in max(at, 0)..log.size { log[later] == 0 }
 }
 
 // Whether a scan would look for a fragment at `place`, or be in padding there, whatever is added to

@@ -38,6 +38,21 @@ pub fn write_log(format: Format, records: [List<u8>]) -> List<u8> {
   log
 }
 
+// Resuming where a reader says loses no record and revives none, and `append` can then go on.
+pub fn resume(format: Format, edit log: List<u8>, ending: Ending) -> Writer {
+  proved require contents.is_safe_ending(format, log, ending)
+
+  claim intact_records(format, log) == intact_records(format, old log)
+  claim result.format == format
+    and result.position == log.size
+    and can_append_at(format, log, log.size)
+
+  log.truncate(ending.resume_at)
+  log.grow_to(ending.resume_at, 0)
+  proof contents.resizing_keeps_the_records(format, old log, ending, log)
+  Writer.new(format, ending.resume_at)
+}
+
 // Readers of adjacent ranges have, between them, just the records of the joined range. That of the
 // whole log has each intact record once.
 pub proof fn adjacent_ranges_share_the_records(

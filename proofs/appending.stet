@@ -211,3 +211,58 @@ pub proof fn adds_one_record(format: Format, log: [u8], longer: [u8], offset: In
   scan_follows_layout(format, longer, offset, longer.size, record, true)
   scan_carries_on(format, log, longer, 0, offset)
 }
+
+proof fn unfinished_has_no_record(format: Format, log: [u8], at: Int) {
+  require is_unfinished(format, log, at)
+  decreases log.size - at
+
+  claim scan(format, log, at) == [] and completes_nothing(format, log, at)
+
+  if at < log.size {
+    prove if at + 11 <= log.size and are_zeros_from(log, at) {
+      parse_header(format, at, log[at..at + 11]) is none
+    } by {
+      unfold parse_header(format, at, log[at..at + 11])
+    }
+
+    unfinished_has_no_record(format, log, next_place(format, log, at))
+    unfinished_ends_no_record(format, log, at, [], true)
+  }
+}
+
+proof fn unfinished_ends_no_record(
+  format: Format,
+  log: [u8],
+  at: Int,
+  before: [u8],
+  is_first: Bool,
+) {
+  require is_unfinished(format, log, at)
+  decreases log.size - at
+
+  claim record_at(format, log, at, before, is_first) is none
+
+  if fragment_at(format, log, at) is some(found) {
+    end = at + found.size()
+    prove not are_zeros_from(log, at) by { unfold parse_header(format, at, log[at..at + 11]) }
+    unfinished_ends_no_record(format, log, end, before + log[at + 11..end], false)
+  }
+}
+
+pub proof fn resizing_keeps_the_records(format: Format, log: [u8], ending: Ending, resized: [u8]) {
+  spec kept = min(log.size, resized.size)
+
+  require is_safe_ending(format, log, ending)
+  require resized.size == ending.resume_at and resized[..kept] == log[..kept]
+
+  claim intact_records(format, resized) == intact_records(format, log)
+  claim can_append_at(format, resized, resized.size)
+
+  can_append_to_either(format, log, resized, resized.size)
+  if resized.size <= log.size {
+    unfinished_has_no_record(format, log, resized.size)
+    scan_carries_on(format, resized, log, 0, resized.size)
+  } else {
+    scan_carries_on(format, log, resized, 0, resized.size)
+  }
+}

@@ -3,7 +3,7 @@
 part proofs/reader
 
 import crc
-import ./contents { Entry, in_range, intact_records, scan, record_at }
+import ./contents { Entry, can_append_at, in_range, intact_records, scan, record_at }
 import ./events { Cause, Ending, Event, Record, Skip }
 import ./format { Format }
 import ./header { Header, header_size }
@@ -26,7 +26,7 @@ type Stage =
   | anchored    // It reports just what a reader of the whole log would.
 
 pub type Reader {
-  format: Format,
+  internal readonly format: Format,
   input: Input,
 
   // The reader delivers the records that start from `start` up to `end`.
@@ -95,10 +95,11 @@ internal spec fn Reader.remaining(self, log: [u8]) -> [Entry] {
   }
 }
 
-// Whether all that the reader was given came from `log`, and it wasn't closed before the end.
-internal spec fn Reader.is_reading(self, log: [u8]) -> Bool { @input.is_from(log) }
-
-spec fn Reader.is_unused(self) -> Bool { @input.pushed.size == 0 and not @input.is_closed }
+// A new reader is reading any log. It goes on reading one for as long as it's given that log's
+// bytes, and isn't closed before their end.
+internal spec fn Reader.is_reading(self, log: [u8]) -> Bool {
+  @input.is_from(log) and @is_in_step(log)
+}
 
 // Whether going from `earlier` to this state passed no intact record but `delivered`, in any log
 // that has the bytes which were pushed.
@@ -122,11 +123,27 @@ spec fn Reader.has_none_left(self, is_waiting: Bool) -> Bool {
   }
 }
 
+spec fn Reader.is_still_reading(self, earlier: Reader) -> Bool {
+  every log: List<u8> {
+    if earlier.is_reading(log) { @is_reading(log) }
+  }
+}
+
+// Whether the ending in `event`, if it has one, is safe in any log that `earlier` was reading.
+spec fn Reader.ends_safely(self, earlier: Reader, event: Event) -> Bool {
+  every log: List<u8> {
+    if earlier.is_reading(log) and event is :end_of_log(ending) {
+      contents.is_safe_ending(@format, log, ending)
+    }
+  }
+}
+
 // Reads from `offset` to the end of the log, and needs no earlier byte. Fragments can only be found
 // from the start of their block, so it reports the bytes before the next boundary as skipped.
 // Unless `offset` is 0, it can only say how the log ends if it sees a record start.
 pub fn Reader.new(format: Format, offset: Size = 0) -> Reader {
-  claim result.format == format and result.input.origin() == offset and result.is_unused()
+  claim result.format == format and result.input.origin() == offset
+  claim every log: List<u8> { result.is_reading(log) }
   claim every log: List<u8> {
     result.remaining(log)
       == in_range(intact_records(format, log), contents.boundary_from(format, offset), 1 << 56)
@@ -147,10 +164,8 @@ pub fn Reader.new(format: Format, offset: Size = 0) -> Reader {
 pub fn Reader.for_range(format: Format, start: Size, end: Size = Size.largest()) -> Reader {
   require start <= end
 
-  claim result.format == format
-    and result.start == start
-    and result.end == end
-    and result.is_unused()
+  claim result.format == format and result.start == start and result.end == end
+  claim every log: List<u8> { result.is_reading(log) }
   claim every log: List<u8> {
     result.remaining(log) == in_range(intact_records(format, log), start, end)
   } by {
@@ -168,6 +183,10 @@ pub fn Reader.push(edit self, offset: Size, bytes: [u8]) {
   require offset == @input.end and not @input.is_closed
 
   claim @input.pushed == old @input.pushed + bytes and @input.end == old @input.end + bytes.size
+  claim every log: List<u8> {
+    if (old self).is_reading(log) and appears_at(log, bytes, offset) { @is_reading(log) }
+  }
+
   claim every log: List<u8> { @remaining(log) == (old self).remaining(log) }
 
   @input.push(bytes)
@@ -176,6 +195,10 @@ pub fn Reader.push(edit self, offset: Size, bytes: [u8]) {
 // Says that the log has no more bytes. To follow a log that's still growing, don't call this.
 pub fn Reader.close(edit self) {
   claim @input.is_closed and @input.pushed == old @input.pushed and @input.end == old @input.end
+  claim every log: List<u8> {
+    if (old self).is_reading(log) and log.size <= @input.end { @is_reading(log) }
+  }
+
   claim every log: List<u8> { @remaining(log) == (old self).remaining(log) }
 
   @input.close()
@@ -208,12 +231,16 @@ pub fn Reader.next(edit self) -> Event {
   claim @has_passed_only(old self, if result is :record(record) { record } else { none })
   claim if result is not :record(_) | :skipped(_) { @has_none_left(result is :needs_bytes(_)) }
 
+  // It says to cut off only an unfinished write, and to resume where a record can be found.
+  claim @is_still_reading(old self) and @ends_safely(old self, result)
+
   if @stage is :seeking and @seek() is some(event) { return event }
   if @phase is :in_garbage { @skip_partial_block() }
 
   loop {
     invariant @stage is not :seeking and @settled >= old @settled
     invariant @has_passed_only(old self, none)
+    invariant @is_still_reading(old self)
     invariant if @phase is :in_garbage {
       @input.offset % @format.block_size == 0 or @input.offset == @input.end
     }
@@ -226,23 +253,28 @@ pub fn Reader.next(edit self) -> Event {
     }
 
     proof @passes_piece(piece)
+    proof @can_append_after(piece)
     match piece {
       :fragment(header) => {
         if header.kind.starts_record and @before_record() is some(event) { return event }
         prove @has_passed_only(old self, none)
+        prove @is_still_reading(old self)
         if @add_fragment(header) is some(record) { return :record(record) }
       }
       :padding(size) => {
         @input.advance(size)
         if @phase is :between_records { @settled = @input.offset }
+        prove @is_still_reading(old self)
       }
       :zeros(size) => {
         @input.advance(size)
         @phase = :in_zeros
+        prove @is_still_reading(old self)
       }
       :garbage(size) => {
         @skip_over(size, :bad_header)
         @phase = :in_garbage
+        prove @is_still_reading(old self)
       }
     }
   }
@@ -254,6 +286,7 @@ fn Reader.seek(edit self) -> Event? {
 
   claim if result is none { @stage is :anchored }
   claim @settled >= old @settled
+  claim @is_still_reading(old self)
   claim @has_passed_only(old self, none)
   claim if result is some(:needs_bytes(_)) { @input.bytes().size < @format.block_size }
   claim if result is some(event) {
@@ -263,6 +296,7 @@ fn Reader.seek(edit self) -> Event? {
 
   while @input.offset < @end {
     invariant @has_passed_only(old self, none)
+    invariant @is_still_reading(old self)
     invariant @stage is :seeking and @phase is :between_records
     invariant old @settled <= @settled and @settled == @input.offset
     decreases @input.end - @input.offset
@@ -276,6 +310,7 @@ fn Reader.seek(edit self) -> Event? {
       return none
     }
 
+    proof @can_append_after(piece)
     @input.advance(piece.size())
     @settled = @input.offset
   }
@@ -287,6 +322,7 @@ fn Reader.seek(edit self) -> Event? {
 fn Reader.skip_partial_block(edit self) {
   proved require @stage is not :seeking and @phase is :in_garbage
 
+  claim @is_still_reading(old self)
   claim @has_passed_only(old self, none) and @phase is :in_garbage
   claim @input.offset % @format.block_size == 0 or @input.offset == @input.end
 
@@ -323,8 +359,10 @@ fn Reader.add_fragment(edit self, header: Header) -> Record? {
   claim if result is some(record) { @may_deliver(record) and record.offset == old @settled }
   claim @input.offset == old @input.offset + header.fragment_size()
   claim @stage is not :seeking and @settled >= old @settled
+  claim @is_still_reading(old self)
   claim @has_passed_only(old self, result) and @phase is :between_records | :in_record
 
+  proof @can_append_after(:fragment(header))
   size = header.fragment_size()
   if header.kind.starts_record {
     @stage = :anchored
@@ -387,8 +425,12 @@ fn Reader.finish(edit self) -> Event {
   proved require @input.is_closed and @stage is not :seeking
   proved require is_piece_at(@format, @input.offset, @input.bytes(), true, none)
   proved require @has_none_left(false)
+  proved require if @phase is :in_garbage {
+    @input.offset % @format.block_size == 0 or @input.offset == @input.end
+  }
 
-  claim @has_none_left(false)
+  claim result is not :record(_) | :needs_bytes(_) and @has_none_left(false)
+  claim @is_still_reading(old self) and @ends_safely(old self, result)
 
   if @phase is :in_zeros and not is_all_zeros(@input.bytes()) { @skip_over(0, :bad_header) }
   if @stage is :unanchored and @settled < @input.end {

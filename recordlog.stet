@@ -5,7 +5,7 @@ pub module
 
 must only panic explicitly
 
-import ./contents { Entry, intact_records }
+import ./contents { Entry, intact_records, is_safe_ending }
 import ./events
 import ./format as formats
 import ./reader as readers
@@ -47,8 +47,15 @@ pub fn drain<E>(
     }
   }
 
+  claim every log: List<u8> {
+    if succeeds and result is some(ending) and (old reader).is_reading(log) and has_only_read(log) {
+      is_safe_ending(reader.format, log, ending)
+    }
+  }
+
   var chunk = List.filled(chunk_size, u8(0))
   loop {
+    invariant reader.format == (old reader).format
     invariant every log: List<u8> {
       if (old reader).is_reading(log) and has_only_read(log) {
         all = (old reader).remaining(log)
@@ -87,7 +94,9 @@ pub fn recover<E>(
   }
 
   claim every log: List<u8> {
-    if succeeds and has_only_read(log) { deliver.calls.size == intact_records(format, log).size }
+    if succeeds and has_only_read(log) {
+      deliver.calls.size == intact_records(format, log).size and is_safe_ending(format, log, result)
+    }
   }
 
   var reader = Reader.new(format)

@@ -2,6 +2,62 @@
 
 part of reader
 
+// What a reader's state says about the log that it's reading.
+spec fn Reader.is_in_step(self, log: [u8]) -> Bool {
+  at = @input.offset
+  is_at_boundary = at % @format.block_size == 0 or at >= log.size
+  is_unfinished = contents.is_unfinished(@format, log, @settled)
+  resume_at = if @phase is :in_garbage {
+    contents.boundary_from(@format, @settled)
+  } else {
+    @settled
+  }
+
+  (@stage is not :anchored or (at <= log.size and can_append_at(@format, log, resume_at)))
+    and match @phase {
+      :between_records => @settled == at and (at >= log.size or can_append_at(@format, log, at))
+      :in_record =>
+        is_at_boundary and (is_unfinished or not contents.is_unfinished(@format, log, at))
+      :in_zeros => is_at_boundary and (is_unfinished or not contents.are_zeros_from(log, at))
+      :in_garbage => @settled == at and (is_at_boundary or @stage is :unanchored)
+    }
+}
+
+// A reader only looks for a piece where a fragment could start, and the same is true after it.
+proof fn Reader.can_append_after(self, piece: Piece) {
+  spec at = @input.offset
+  spec end = if piece is :zeros(_) | :garbage(_) {
+    at + contents.room_at(@format, at)
+  } else {
+    at + piece.size()
+  }
+
+  require is_piece_at(@format, at, @input.bytes(), @input.is_closed, piece)
+  require if @phase is :in_garbage { at % @format.block_size == 0 }
+
+  claim every log: List<u8> {
+    if @is_reading(log) {
+      can_append_at(@format, log, at) and can_append_at(@format, log, end)
+    }
+  } by {
+    contents.can_append_after(@format, log, at, end)
+  }
+
+  claim every log: List<u8> {
+    if @is_reading(log) and piece is :zeros(size) | :garbage(size) {
+      contents.boundary_from(@format, at + size) == end
+        and end % @format.block_size == 0
+        and (at + size == end or at + size == log.size)
+    }
+  }
+
+  claim every log: List<u8> {
+    if @is_reading(log) and piece is :zeros(size) and contents.are_zeros_from(log, at + size) {
+      contents.are_zeros_from(log, at) and contents.is_unfinished(@format, log, at)
+    }
+  }
+}
+
 // Bytes that end before a whole piece does can't complete a record.
 proof fn Reader.has_no_piece(self) {
   require is_piece_at(@format, @input.offset, @input.bytes(), @input.is_closed, none)

@@ -26,14 +26,7 @@ pub fn write_log(format: Format, records: [List<u8>]) -> List<u8> {
   claim intact_records(format, result).map(entry => entry.bytes) == records
 
   var writer = Writer.new(format), log = List<u8>()
-  for done, record in records {
-    invariant writer.format == format
-      and writer.position == log.size
-      and can_append_at(format, log, log.size)
-    invariant intact_records(format, log).map(entry => entry.bytes) == records[..done]
-
-    _ = append(edit writer, edit log, record)
-  }
+  for record in records { _ = append(edit writer, edit log, record) }
 
   log
 }

@@ -55,7 +55,6 @@ pub fn drain<E>(
 
   var chunk = List.filled(chunk_size, u8(0))
   loop {
-    invariant reader.format == (old reader).format
     invariant every log: List<u8> {
       if (old reader).is_reading(log) and has_only_read(log) {
         all = (old reader).remaining(log)

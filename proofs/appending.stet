@@ -21,11 +21,7 @@ pub proof fn can_append_after(format: Format, log: [u8], at: Int, place: Int) {
 
   claim can_append_at(format, log, place)
 
-  prove leads_to(format, log, at, place)
   leads_on(format, log, block_start(format, at), at, place)
-  prove if min(place, log.size) < at + room {
-    block_start(format, min(place, log.size)) == block_start(format, at)
-  }
 }
 
 proof fn leads_on(format: Format, log: [u8], from: Int, at: Int, place: Int) {
@@ -124,10 +120,8 @@ proof fn record_stays(
     == record_at(format, longer, at, before, is_first)
 
   if at == log.size {
-    prove if at < place { fragment_at(format, longer, at) is none }
     if at == place { no_record_ends(format, longer, at, before) }
   } else {
-    steps_alike(format, log, longer, at, place)
     if fragment_at(format, log, at) is some(found) {
       end = at + found.size()
       record_stays(format, log, longer, end, place, before + log[at + 11..end], false)
@@ -219,12 +213,6 @@ proof fn unfinished_has_no_record(format: Format, log: [u8], at: Int) {
   claim scan(format, log, at) == [] and completes_nothing(format, log, at)
 
   if at < log.size {
-    prove if at + 11 <= log.size and are_zeros_from(log, at) {
-      parse_header(format, at, log[at..at + 11]) is none
-    } by {
-      unfold parse_header(format, at, log[at..at + 11])
-    }
-
     unfinished_has_no_record(format, log, next_place(format, log, at))
     unfinished_ends_no_record(format, log, at, [], true)
   }
@@ -244,7 +232,6 @@ proof fn unfinished_ends_no_record(
 
   if fragment_at(format, log, at) is some(found) {
     end = at + found.size()
-    prove not are_zeros_from(log, at) by { unfold parse_header(format, at, log[at..at + 11]) }
     unfinished_ends_no_record(format, log, end, before + log[at + 11..end], false)
   }
 }

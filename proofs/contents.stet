@@ -18,7 +18,6 @@ pub proof fn scan_can_skip_blocks(
     == in_range(scan(format, log, boundary), start, end)
 
   if at < boundary {
-    prove at + room_at(format, at) <= boundary
     scan_can_skip_blocks(format, log, next_place(format, log, at), boundary, start, end)
   }
 }
@@ -85,8 +84,6 @@ pub proof fn scan_reads_no_further(format: Format, log: [u8], other: [u8], at: I
   if record.offset == at {
     record_reads_no_further(format, log, other, at, [], true)
   } else {
-    prove next_place(format, log, at) <= record.offset
-    prove next_place(format, log, at) == next_place(format, other, at)
     scan_reads_no_further(format, log, other, next_place(format, log, at), record)
   }
 }

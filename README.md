@@ -39,7 +39,7 @@ fn main() {
 | `reader.push(offset, bytes)`, `close()`, `next()` | Drive a reader yourself, as for a stream or a growing file. `next` returns `:record`, `:skipped`, `:needs_bytes(offset)`, `:end_of_log` or `:end_of_range`. |
 
 ### Following a growing file across a crash
-**A reader is no longer valid once the writer cuts the file.** It may hold torn bytes that the writer has since replaced. It then skips good records, up to the end of the last block that it had bytes from, and reports them as damage. This applies to any reader that's running at the time, including one in `drain`. Do one of these:
+**A reader is no longer valid once the writer cuts the file.** It may hold torn bytes that the writer has since replaced. It then skips good records that touch the same blocks as those bytes, and reports them as damage. This applies to any reader that's running at the time, including one in `drain`. Do one of these:
 - Have the writer never cut. After a crash, it fills the file with zeros up to `format.next_boundary(size)`, and resumes there. Readers carry on as they are.
 - Stop the readers while the writer cuts, and replace each with `Reader.for_range(format, last.offset + 1)`, where `last` is the last record that it delivered.
 
@@ -54,7 +54,7 @@ demo/main.stet keeps lines of text in a log. Unlike the example above, it locks 
     echo four | tmp/demo append tmp/log # removing an unfinished write at 28
     tmp/demo read tmp/log               # one, two, four
 
-bench/main.stet times the package in memory. On one core, it read 100-byte records at about 1.8 GB/s and wrote them at 3 GB/s. A reader holds one record in memory, and the bytes that it hasn't used yet.
+bench/main.stet times the package in memory. On one core, it read 100-byte records at about 1.8 GB/s and wrote them at 3 GB/s. A reader holds one record in memory, and the bytes that it hasn't used yet. It lets go of used bytes at a later push.
 
 ## The format
 A record is one *whole* fragment, or a *first*, any number of *middle* and a *last*. It's only split at block boundaries. If a block has 11 bytes or fewer left, they're padding. Each fragment has this header before its payload, with numbers in little-endian order:
@@ -69,19 +69,32 @@ A record is one *whole* fragment, or a *first*, any number of *middle* and a *la
 The first checksum ties a fragment to its place, and the second ties it to the fragments before it. They catch accidents, and miss random damage about once in 2^32 times. They don't stop someone who can edit the file.
 
 ## What's proved
-layout.stet states the format apart from the code. For all inputs:
-- The writer lays each record out in that format, and no fragment crosses a block boundary.
-- A reader delivers a record only if the bytes that it was given hold all of that record's fragments, in order, with the right checksums.
-- A reader delivers only records that start in its range, in order, and none of them twice.
-- The position that a reader gives for resuming doesn't cut into a record that it delivered.
-- `Reader.next` always returns and never panics, whatever the bytes are.
+Two files state the format apart from the code. layout.stet says which bytes hold a record, and contents.stet says which records of any log are *intact*: those whose fragments all check out, and that can be reached by following headers from the start of their block. The rules that span several calls are in proved.stet.
+
+For every block size, and every log of up to 2^48 bytes, however ruined:
+- **What's appended reads back.** The writer follows the format, and no fragment crosses a block boundary. Appending to a new or resumed log adds just that record to its intact ones.
+- **A reader delivers exactly the intact records of its range,** in order, however its bytes are split into chunks. It doesn't ask for more bytes while those that it has hold another. For `Reader.new`, the range is from the next block boundary on.
+- **`drain` and `recover` pass on those records and no others,** and all of them if they return, however few bytes each read gives.
+- **Writing over one block loses only records that touch it.** Cutting a log short loses none that ends before the cut.
+- **Readers of adjacent ranges deliver each intact record exactly once** between them.
+- **Resuming at an `Ending` is safe, after any number of crashes.** The intact records stay the same, and the next one that's appended can be read. All that's cut off is fragments that don't end a record, followed by zeros, a fragment that's cut short, or up to 10 bytes.
+- `Reader.next` always returns and never panics.
+- A reader asks for bytes only when it has less than a block of them unused. After a push, its buffer has at most twice its unused bytes, plus the new ones.
+
+Where the proofs stop:
+- They assume that the bytes which a reader was given don't change while it's in use, and that it's only closed, or given an empty read, at the log's end. See "Following a growing file across a crash".
+- "Intact" goes by the checksums. Damage that happens to match them would be delivered.
+- The claims on `drain` and `recover` are about `fetch` and `deliver`, two one-line helpers that call `read_at` and `on_record`. That those pass their arguments on is only tested.
+- They're about bytes in memory. Storing, syncing and resizing the file are the caller's.
 
 ## What's only tested
-The proofs don't say that a reader delivers anything. These are tested, mostly on logs that are damaged at random (rules.tests):
-- Every intact record is delivered, so damage to one block loses only records that touch it.
-- Readers of adjacent ranges report, between them, just the records, skipped ranges and ending that one reader would.
-- Every byte is in a record, a skipped range, the unfinished write or padding, and damage is told from an unfinished write.
-- Records that are appended after resuming can be read, along with all that could be read before.
-- `drain`, `recover` and the demo work. The demo is also tried under simulated kills and power cuts, and on a real file with a record of 128 MiB.
+These are tested, mostly on logs that are damaged at random (rules.tests) or crash again and again (crashes.tests). Those tests also try the proved rules, against the records that were really written.
+- A damaged record fails its checksums, and fragments of different records aren't joined.
+- Skipped ranges: every byte is in a record, a skipped range, the unfinished write or padding, each skip has the right cause, and `drain` passes it on.
+- A torn write is reported as unfinished, and not as damage.
+- Which reader gives the ending. Readers of adjacent ranges report, between them, just the skipped ranges and ending that one reader would.
+- `drain` and `recover` finish, and pass on a failed read.
+- Both ways of following a growing file across a crash.
+- The demo works. It's also tried under simulated kills and power cuts, and on a real file with a record of 128 MiB.
 
 A caller's mistakes are checked at run time, and panic: a range that ends before it starts, a push at the wrong offset or after `close`, a count from `read_at` that's outside its buffer, and a log of more than 2^56 bytes.

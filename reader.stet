@@ -193,6 +193,7 @@ pub fn Reader.push(edit self, offset: Size, bytes: [u8]) {
 }
 
 // Says that the log has no more bytes. To follow a log that's still growing, don't call this.
+// If the writer then cuts the log, replace this reader, which may hold bytes that are gone.
 pub fn Reader.close(edit self) {
   claim @input.is_closed and @input.pushed == old @input.pushed and @input.end == old @input.end
   claim every log: List<u8> {

@@ -47,6 +47,7 @@ pub fn drain<E>(
     }
   }
 
+  // Resuming at the ending that it returns loses no record (see proved.stet).
   claim every log: List<u8> {
     if succeeds and result is some(ending) and (old reader).is_reading(log) and has_only_read(log) {
       is_safe_ending(reader.format, log, ending)

@@ -1,6 +1,8 @@
+import crc
 import server/scenarios {
   CommandResult, check_all_or_nothing, read_file_bytes, run_command, write_file,
 }
+import system { FakeDisk, FakeStdin }
 
 // The log starts with the records "one", "two" and "three", at 0, 14 and 28.
 fn with_log(scene: fn(List<u8>)) {
@@ -45,4 +47,32 @@ test "a damaged last block is kept, and appending resumes in the next" with scen
 
 test "whatever fails, a record of several blocks is added whole or not at all" with scenarios {
   with_log(_ => check_all_or_nothing("append log", input: "x".repeat(70_000), reads: ["read log"]))
+}
+
+// A part that ends in its own CRC-32C leaves the same mark on a record's checksum, whatever it
+// holds. So the first fragments of any two of these lines have the same checksum.
+fn line_with_checked_title(title: Str) -> List<u8> {
+  concat([title, crc.crc32c(0, title).le_bytes(), "x".repeat(33_000), title])
+}
+
+test "a power cut doesn't join a record to the unfinished one that it replaces"
+    with Fs, Disk, FileInfo, FileControl = FakeDisk.new(),
+      Stdin = FakeStdin.new(line_with_checked_title("new")) {
+  var writer = Writer.new(format), torn = List<u8>()
+  _ = writer.append(edit torn, line_with_checked_title("old"))
+  io.save("log", torn[..torn.size - 1])
+
+  Disk.power_loss_after = each(0..8)
+  append("log") catch _ {}
+  Disk.restart(each(0..100))
+
+  file = io.open("log")
+  _ = recordlog.recover(
+    format,
+    (at, edit into) => file.read_at(at, edit into),
+    record => {
+      expect record.bytes.first_items(3) == record.bytes.last_items(3)
+    },
+    _ => {},
+  )
 }

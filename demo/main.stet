@@ -17,6 +17,20 @@ data Range {
 Command is cli.Cli
 Range is cli.Cli
 
+// Nothing is added until the cut is on the disk, so no power cut can mix it with what was cut off.
+claim before io.Appender.add(_, _) { io.Appender.sync returned _ }
+claim before io.Appender.cut_to(_, _) { not io.Appender.sync called }
+
+// No other call reads or changes a log.
+claim never uses files except [
+  io.open_appender,
+  io.Appender.add,
+  io.Appender.cut_to,
+  io.Appender.sync,
+  io.open,
+  io.File.read_at,
+]
+
 const format = Format {}
 const batch_size = 1 << 20
 

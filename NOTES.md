@@ -1,6 +1,7 @@
 # Notes
 
 ## Open questions about the spec
+- **Should the format tie fragments together by something stronger than a CRC?** Pieces of two records that were written to the same place can pass for one, as README.md says under "The format". So rule 2 depends on the caller's syncing each cut, and replacing its readers. A hash such as XXH32 in place of the record's CRC would make such a match as rare as any other, but needs a second format, or logs that are already stored couldn't be read.
 - **Does the format have to match an existing one?** The spec names none, so this package has its own. It resembles LevelDB's, which can't tell whether two fragments belong together.
 - **What is an "intact" record?** Here it's one whose own bytes are undamaged, with no damaged header before it in its first block. A reader doesn't search a block for the next header, since it could then take a record's contents for a record.
 - **Should resuming cut off damage at the end of a log?** Here it doesn't. Only an unfinished write is cut, so that damaged bytes can still be salvaged by hand.

@@ -19,6 +19,7 @@ fn main() {
 
   // This cuts off an unfinished write, or fills up a last block that's too damaged to add to.
   file.resize(ending.resume_at)
+  file.sync()  // Without this, a power cut could mix what was cut off into the next record.
 
   var writer = Writer.new(format, ending.resume_at), bytes = List<u8>()
   _ = writer.append(edit bytes, "two teas")
@@ -68,6 +69,8 @@ A record is one *whole* fragment, or a *first*, any number of *middle* and a *la
 
 The first checksum ties a fragment to its place, and the second ties it to the fragments before it. They catch accidents, and miss random damage about once in 2^32 times. They don't stop someone who can edit the file.
 
+**Sync the file after you resize it, and before you append.** A CRC can't always tell two records apart that were written to the same place. For example, it never notices if a part that ends in its own CRC-32C is swapped for another of that size. The sync keeps the disk from holding pieces of both.
+
 ## What's proved
 Two files state the format apart from the code. layout.stet says which bytes hold a record, and contents.stet says which records of any log are *intact*: those whose fragments all check out, and that can be reached by following headers from the start of their block. The rules that span several calls are in proved.stet.
 
@@ -81,6 +84,8 @@ For every block size, and every log of up to 2^48 bytes, however ruined:
 - `Reader.next` always returns and never panics.
 - A reader asks for bytes only when it has less than a block of them unused. After a push, its buffer has at most twice its unused bytes, plus the new ones.
 
+The demo adds nothing to its file until a sync has succeeded, and doesn't ask for a cut after that.
+
 Where the proofs stop:
 - They assume that the bytes which a reader was given don't change while it's in use, and that it's only closed, or given an empty read, at the log's end. See "Following a growing file across a crash".
 - "Intact" goes by the checksums. Damage that happens to match them would be delivered.
@@ -89,7 +94,7 @@ Where the proofs stop:
 
 ## What's only tested
 These are tested, mostly on logs that are damaged at random (rules.tests) or crash again and again (crashes.tests). Those tests also try the proved rules, against the records that were really written.
-- A damaged record fails its checksums, and fragments of different records aren't joined.
+- A damaged record fails its checksums, and fragments of different records aren't joined, within the limits under "The format".
 - Skipped ranges: every byte is in a record, a skipped range, the unfinished write or padding, each skip has the right cause, and `drain` passes it on.
 - A torn write is reported as unfinished, and not as damage.
 - Which reader gives the ending. Readers of adjacent ranges report, between them, just the skipped ranges and ending that one reader would.

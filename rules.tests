@@ -1,6 +1,7 @@
 // Tries the rules in NOTES.md on logs that are damaged at random. What to expect comes from the
 // records that were written and the bytes that were changed, and not from the reader's code.
 
+import crc
 import random
 import ./helpers {
   Written, clean_end, events_of, read_log, small, sort_events, write_all, write_sizes,
@@ -180,7 +181,7 @@ test "filling any one block loses just the records that touch it" {
     == log.records.filter(record => end_of(small, record) <= start or record.offset >= start + 32)
 }
 
-// This can happen if the power fails after a record was written over an unfinished one.
+// A power cut can do this, if a record was written over an unfinished one with no sync between.
 test "fragments of different records aren't joined, even at the right offsets" {
   var log = write_all(small, [List.filled(63, u8(1)), [3]])
   other = write_all(small, [List.filled(63, u8(2))])
@@ -189,6 +190,14 @@ test "fragments of different records aren't joined, even at the right offsets" {
   found = read_log(small, log.bytes)
   expect found.records == log.records[1..]
   expect found.skips == [Skip { start: 0, end: 96, cause: :bad_checksum }]
+}
+
+// This is the limit that README.md gives, and the reason to sync a cut.
+test "fragments that end in their own CRC-32C can't be told apart" {
+  first = concat(["a".repeat(17), crc.crc32c(0, "a".repeat(17)).le_bytes()])
+  other = concat(["b".repeat(17), crc.crc32c(0, "b".repeat(17)).le_bytes()])
+  log = write_all(small, [first + [1]]).bytes[..32] + write_all(small, [other + [2]]).bytes[32..]
+  expect read_log(small, log).records == [Record { offset: 0, bytes: first + [2] }]
 }
 
 test "a record that holds a fragment made for that very offset isn't taken apart" {

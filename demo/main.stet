@@ -44,11 +44,10 @@ fn append(path: Path) {
     io.print_error("removing an unfinished write at {ending.resume_at}")
   }
 
-  if ending.resume_at <= log.size {
-    log.cut_to(ending.resume_at)
-  } else {
-    log.add(List.filled(ending.resume_at - log.size, u8(0)))
-  }
+  // This syncs even if there's nothing to cut, in case the last run was killed just after its cut.
+  log.cut_to(min(ending.resume_at, log.size))
+  log.sync()
+  log.add(List.filled(ending.resume_at - log.size, u8(0)))
 
   var writer = Writer.new(format, ending.resume_at), batch = List<u8>()
   io.each_stdin_line(line => {

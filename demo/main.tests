@@ -1,6 +1,6 @@
 import crc
 import server/scenarios {
-  CommandResult, check_all_or_nothing, read_file_bytes, run_command, write_file,
+  CommandResult, check_all_or_nothing, check_concurrent, read_file_bytes, run_command, write_file,
 }
 import system { FakeDisk, FakeStdin }
 
@@ -75,4 +75,11 @@ test "a power cut doesn't join a record to the unfinished one that it replaces"
     },
     _ => {},
   )
+}
+
+test "a read misses no record while an append replaces an unfinished write" with scenarios {
+  with_log(bytes => {
+    write_file("log", bytes[..42])
+    check_concurrent("read log", "append log", second_input: "four\n{"x".repeat(33_000)}\nsix\n")
+  })
 }

@@ -21,13 +21,17 @@ Range is cli.Cli
 claim before io.Appender.add(_, _) { io.Appender.sync returned _ }
 claim before io.Appender.cut_to(_, _) { not io.Appender.sync called }
 
-// No other call reads or changes a log.
+// A log is only read under a lock, so no other run can cut it meanwhile.
+claim before io.File.read_at(_, _, _) { io.File.lock returned _ or io.open_appender returned _ }
+
+// No other call reads, changes or unlocks a log.
 claim never uses files except [
   io.open_appender,
   io.Appender.add,
   io.Appender.cut_to,
   io.Appender.sync,
   io.open,
+  io.File.lock,
   io.File.read_at,
 ]
 

@@ -45,7 +45,7 @@ fn main() {
 - Stop the readers while the writer cuts, and replace each with `Reader.for_range(format, last.offset + 1)`, where `last` is the last record that it delivered.
 
 ## The demo
-demo/main.stet keeps lines of text in a log. Unlike the example above, it locks the file and undoes a failed write.
+demo/main.stet keeps lines of text in a log. Unlike the example above, it locks the file and undoes a failed write. A read and an append wait for each other, so don't pipe one into the other on the same log.
 
     stet build demo/main.stet -o tmp/demo
     printf 'one\ntwo\nthree\n' | tmp/demo append tmp/log
@@ -84,7 +84,7 @@ For every block size, and every log of up to 2^48 bytes, however ruined:
 - `Reader.next` always returns and never panics.
 - A reader asks for bytes only when it has less than a block of them unused. After a push, its buffer has at most twice its unused bytes, plus the new ones.
 
-The demo adds nothing to its file until a sync has succeeded, and doesn't ask for a cut after that.
+The demo takes a lock before it reads its file. It adds nothing until a sync has succeeded, and doesn't ask for a cut after that.
 
 Where the proofs stop:
 - They assume that the bytes which a reader was given don't change while it's in use, and that it's only closed, or given an empty read, at the log's end. See "Following a growing file across a crash".

@@ -68,6 +68,7 @@ fn append(path: Path) {
 
 fn print_records(path: Path, range: Range) {
   file = io.open(path)
+  file.lock(shared: true)  // A writer's cut would make the reader invalid.
   var reader = Reader.for_range(format, range.start, range.end else Size.largest())
   io.with_stdout(print => {
     ending = recordlog.drain(

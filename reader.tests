@@ -137,6 +137,13 @@ test "a range has the records that start in it" {
   expect found.skips == []
 }
 
+test "a reader of a range says what it skipped before its first record" {
+  var log = write_sizes(small, [21, 21, 21, 21])
+  log.bytes[32..64].fill(each(0, 255))
+  found = sort_events(events_of(Reader.for_range(small, 32, each(64, 96)), log.bytes))
+  expect found.skips.map(skip => (skip.start, skip.end)) == [(32, 64)]
+}
+
 test "a reader of a range asks for no more of the log than it needs" {
   log = write_sizes(small, [3, 200, 3])
   var reader = Reader.for_range(small, 40, 90)

@@ -97,6 +97,26 @@ test "each byte is in one record, one skipped range, the unfinished write or pad
   })
 }
 
+test "any one reader accounts for each record that was written in its range" (seed: u64) {
+  for_each_sample(seed, (sample, edit rng) => {
+    size = sample.damaged.size
+    start = rng.below(size + 1)
+    cut = start + rng.below(size - start + 1)
+    for (reader, end) in [
+      (Reader.new(sample.format, start), size),
+      (Reader.for_range(sample.format, start), size),
+      (Reader.for_range(sample.format, start, cut), cut),
+    ] {
+      found = sort_events(events_of(reader, sample.damaged, 1 + rng.below(200)))
+      for record in sample.written.records.filter(written => start <= written.offset < end) {
+        expect found.records.has(record)
+          or found.skips.any(skip => skip.start <= record.offset < skip.end)
+          or (found.ending is some(ending) and ending.resume_at <= record.offset)
+      }
+    }
+  })
+}
+
 test "readers of adjacent ranges report just what one reader does" (seed: u64) {
   for_each_sample(seed, (sample, edit rng) => {
     size = sample.damaged.size

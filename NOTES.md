@@ -10,7 +10,7 @@
 ## Rules that must always hold
 1. What I append is what I read back, whatever its size, and no fragment crosses a block boundary.
 2. I'm never given a record that's damaged, incomplete or pieced together from different records.
-3. Damage to one block costs me only records that touch that block, and I'm told which bytes were skipped.
+3. Damage to one block costs me only records that touch that block, and I'm told which bytes were skipped, even if I read just one range.
 4. Readers of adjacent byte ranges deliver each intact record exactly once between them.
 5. If I resume where the reader says, I lose no record that could be read, and what I append can be read.
 6. No bytes, however ruined, crash or hang the reader.

@@ -35,7 +35,7 @@ fn main() {
 | `writer.append(edit out, record)` | Adds a record's bytes to `out`, and returns its offset in the log. |
 | `recover(format, read_at, on_record, on_skip)` | Reads a whole log, and returns its `Ending { resume_at, unfinished_size }`. |
 | `Reader.new(format, offset)` | Takes bytes from any offset, and delivers the records from the next block boundary on. |
-| `Reader.for_range(format, start, end)` | Delivers the records that start in a range. It reads from the start of the range's first block, and past `end` as far as the next record. |
+| `Reader.for_range(format, start, end)` | Delivers the records that start in a range. It reads from the start of the range's first block, and past `end` as far as the next record. If it can't read some bytes before its first record, it skips them as `unreadable_start`. The reader of an earlier range reports those too, so leave that cause out when you join ranges. |
 | `drain(edit reader, read_at, on_record, on_skip)` | Runs either reader to its end. It returns the `Ending`, or none if this reader can't tell how the log ends. |
 | `reader.push(offset, bytes)`, `close()`, `next()` | Drive a reader yourself, as for a stream or a growing file. `next` returns `:record`, `:skipped`, `:needs_bytes(offset)`, `:end_of_log` or `:end_of_range`. |
 
@@ -97,7 +97,8 @@ These are tested, mostly on logs that are damaged at random (rules.tests) or cra
 - A damaged record fails its checksums, and fragments of different records aren't joined, within the limits under "The format".
 - Skipped ranges: every byte is in a record, a skipped range, the unfinished write or padding, each skip has the right cause, and `drain` passes it on.
 - A torn write is reported as unfinished, and not as damage.
-- Which reader gives the ending. Readers of adjacent ranges report, between them, just the skipped ranges and ending that one reader would.
+- Which reader gives the ending. Readers of adjacent ranges report, between them, just the skipped ranges and ending that one reader would, apart from `unreadable_start`.
+- Any one reader accounts for each record that was written in its range, as delivered, skipped or unfinished.
 - `drain` and `recover` finish, and pass on a failed read.
 - Both ways of following a growing file across a crash.
 - The demo works. It's also tried under simulated kills and power cuts, and on a real file with a record of 128 MiB.

@@ -21,6 +21,9 @@ pub type Cause =
   | missing_start  // A fragment continues a record whose start wasn't read.
   | partial_block  // The reader was given too little of this block.
   | missing_end    // Another record starts before this one has ended.
+  // A range has bytes before its first record that can't be read, and may have held records. The
+  // reader of an earlier range reports them too, as damage or as an unfinished write.
+  | unreadable_start
 
 Skip is Shown {
   fn text(self) -> Text { "skipped bytes {@start}..{@end} ({@cause.name})" }

@@ -21,7 +21,7 @@ type Phase =
 // Until a reader passes the start of the log or of a record, it can't tell whether the bytes before
 // it left a record unfinished.
 type Stage =
-  | seeking     // It passes silently over what readers of earlier ranges report.
+  | seeking     // It only reports bytes that may have held the start of a record in its range.
   | unanchored  // It reports what it skips, but not how the log ends.
   | anchored    // It reports just what a reader of the whole log would.
 
@@ -160,7 +160,8 @@ pub fn Reader.new(format: Format, offset: Size = 0) -> Reader {
 // first block, and reads on past `end` until it sees the next record start.
 //
 // Damage and the log's ending are reported by the reader of the last record that started before
-// them, or else of offset 0. So readers of adjacent ranges report just what one reader would.
+// them, or else of offset 0. So readers of adjacent ranges report just what one reader would, apart
+// from skips whose cause is `unreadable_start`, by which each tells of a loss at its own start.
 pub fn Reader.for_range(format: Format, start: Size, end: Size = Size.largest()) -> Reader {
   require start <= end
 
@@ -281,7 +282,7 @@ pub fn Reader.next(edit self) -> Event {
   }
 }
 
-// Moves to the first record that starts in the range, or returns why it couldn't.
+// Moves to the first record that starts in the range, or returns what to report if it couldn't.
 fn Reader.seek(edit self) -> Event? {
   proved require @stage is :seeking
 
@@ -290,7 +291,7 @@ fn Reader.seek(edit self) -> Event? {
   claim @is_still_reading(old self)
   claim @has_passed_only(old self, none)
   claim if result is some(:needs_bytes(_)) { @input.bytes().size < @format.block_size }
-  claim if result is some(event) {
+  claim if result is some(event) and event is not :skipped(_) {
     (event == :end_of_range or (event == :needs_bytes(@input.end) and not @input.is_closed))
       and @has_none_left(event is :needs_bytes(_))
   }
@@ -303,7 +304,11 @@ fn Reader.seek(edit self) -> Event? {
     decreases @input.end - @input.offset
 
     piece = piece_at(@format, @input.offset, @input.bytes(), @input.is_closed) else {
-      return if @input.is_closed { :end_of_range } else { :needs_bytes(@input.end) }
+      if not @input.is_closed { return :needs_bytes(@input.end) }
+      @note_unreadable(@input.bytes().size)
+      @input.advance(@input.bytes().size)
+      @settled = @input.offset
+      break
     }
 
     if piece is :fragment(header) and header.kind.starts_record and @input.offset >= @start {
@@ -312,11 +317,21 @@ fn Reader.seek(edit self) -> Event? {
     }
 
     proof @can_append_after(piece)
+    if piece is :zeros(size) | :garbage(size) { @note_unreadable(size) }
     @input.advance(piece.size())
     @settled = @input.offset
   }
 
-  :end_of_range
+  if @skip.take() is some(skip) { :skipped(skip) } else { :end_of_range }
+}
+
+// Adds those of the next `size` bytes that are in the reader's range to its first skip.
+fn Reader.note_unreadable(edit self, size: Size) {
+  start = max(@input.offset, @start)
+  end = min(@input.offset + size, @end)
+  if start < end {
+    @skip = Skip { start: @skip?.start else start, end, cause: :unreadable_start }
+  }
 }
 
 // Skips as much as there is of a block that the reader was started in the middle of.

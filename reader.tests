@@ -141,7 +141,14 @@ test "a reader of a range says what it skipped before its first record" {
   var log = write_sizes(small, [21, 21, 21, 21])
   log.bytes[32..64].fill(each(0, 255))
   found = sort_events(events_of(Reader.for_range(small, 32, each(64, 96)), log.bytes))
-  expect found.skips.map(skip => (skip.start, skip.end)) == [(32, 64)]
+  expect found.skips == [Skip { start: 32, end: 64, cause: :unreadable_start }]
+}
+
+test "a reader of a range that starts with a torn fragment skips it" {
+  log = write_sizes(small, [3, 52])
+  size = each(15..32)
+  expect events_of(Reader.for_range(small, each(1, 14)), log.bytes[..size])
+    == [:skipped(Skip { start: 14, end: size, cause: :unreadable_start }), :end_of_range]
 }
 
 test "a reader of a range asks for no more of the log than it needs" {

@@ -127,8 +127,33 @@ test "readers of adjacent ranges report just what one reader does" (seed: u64) {
       joined += events_of(reader, sample.damaged, 1 + rng.below(200))
     }
 
-    expect joined.filter(event => event is not :end_of_range)
-      == events_of(Reader.new(sample.format), sample.damaged)
+    expect joined.filter(
+      event => event is not :end_of_range | :skipped(Skip { cause: :unreadable_start, .. })
+    ) == events_of(Reader.new(sample.format), sample.damaged)
+  })
+}
+
+test "an unreadable start comes first, and only has lost bytes of its range" (seed: u64) {
+  for_each_sample(seed, (sample, edit rng) => {
+    size = sample.damaged.size
+    start = rng.below(size + 1)
+    end = start + rng.below(size + 1)
+    whole = read_log(sample.format, sample.damaged)
+    ending = whole.ending else panic("a whole log has an ending")
+    reader = Reader.for_range(sample.format, start, end)
+    for index, event in events_of(reader, sample.damaged, 1 + rng.below(200)) {
+      if event is :skipped(skip) and skip.cause is :unreadable_start {
+        expect index == 0 and start <= skip.start < skip.end <= min(end, size)
+        expect skip.start >= ending.resume_at
+          or whole.skips.any(
+            lost => lost.start <= skip.start < lost.end
+              and (skip.end <= lost.end or ending.unfinished_size > 0)
+          )
+        expect whole.records.all(
+          record => end_of(sample.format, record) <= skip.start or skip.end <= record.offset
+        )
+      }
+    }
   })
 }
 

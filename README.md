@@ -77,7 +77,7 @@ Two files state the format apart from the code. layout.stet says which bytes hol
 For every block size, and every log of up to 2^48 bytes, however ruined:
 - **What's appended reads back.** The writer follows the format, and no fragment crosses a block boundary. Appending to a new or resumed log adds just that record to its intact ones.
 - **A reader delivers exactly the intact records of its range,** in order, however its bytes are split into chunks. It doesn't ask for more bytes while those that it has hold another. For `Reader.new`, the range is from the next block boundary on.
-- **`drain` and `recover` pass on those records and no others,** and all of them if they return, however few bytes each read gives.
+- **`drain` and `recover` pass on those records and no others,** and all of them if they return, however few bytes each read gives. They never succeed once a read or another callback has failed.
 - **Writing over one block loses only records that touch it.** Cutting a log short loses none that ends before the cut.
 - **Readers of adjacent ranges deliver each intact record exactly once** between them.
 - **Resuming at an `Ending` is safe, after any number of crashes.** The intact records stay the same, and the next one that's appended can be read. All that's cut off is fragments that don't end a record, followed by zeros, a fragment that's cut short, or up to 10 bytes.
@@ -99,7 +99,7 @@ These are tested, mostly on logs that are damaged at random (rules.tests) or cra
 - A torn write is reported as unfinished, and not as damage.
 - Which reader gives the ending. Readers of adjacent ranges report, between them, just the skipped ranges and ending that one reader would, apart from `unreadable_start`.
 - Any one reader accounts for each record that was written in its range, as delivered, skipped or unfinished.
-- `drain` and `recover` finish, and pass on a failed read.
+- `drain` and `recover` finish, and a failure that they pass on is the callback's own.
 - Both ways of following a growing file across a crash.
 - The demo works. It's also tried under simulated kills and power cuts, and on a real file with a record of 128 MiB.
 

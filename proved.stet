@@ -120,8 +120,13 @@ pub port Caller {
   on_skip(skip: Skip) fails Failure
 }
 
+spec fn no_callback_failed() -> Bool {
+  Caller.read_at never failed and Caller.on_record never failed and Caller.on_skip never failed
+}
+
 pub fn drain_for_any_caller(edit reader: Reader) -> Ending? fails Failure {
   claim if succeeds { Caller.on_record.calls.size == recordlog.deliver.calls.size }
+  claim if succeeds { no_callback_failed() }
 
   recordlog.drain(
     edit reader,
@@ -132,6 +137,9 @@ pub fn drain_for_any_caller(edit reader: Reader) -> Ending? fails Failure {
 }
 
 pub fn recover_for_any_caller(format: Format) -> Ending fails Failure {
+  claim if succeeds { Caller.on_record.calls.size == recordlog.deliver.calls.size }
+  claim if succeeds { no_callback_failed() }
+
   recordlog.recover(
     format,
     (offset, edit into) => Caller.read_at(offset, edit into),

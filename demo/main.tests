@@ -49,6 +49,22 @@ test "whatever fails, a record of several blocks is added whole or not at all" w
   with_log(_ => check_all_or_nothing("append log", input: "x".repeat(70_000), reads: ["read log"]))
 }
 
+test "a failed sync is undone, even if the first try at that fails" with scenarios {
+  faults = [
+    "error(Disk.sync_yielding, 3, failed(other))",
+    "error(Disk.size, 1, failed(other))",
+    "late_power_loss(after_failed_sync, 1)",
+  ].join(", ")
+  with_log(_ => {
+    check_all_or_nothing(
+      "append log",
+      input: "x".repeat(70_000),
+      reads: ["read log"],
+      replay: faults,
+    )
+  })
+}
+
 // A part that ends in its own CRC-32C leaves the same mark on a record's checksum, whatever it
 // holds. So the first fragments of any two of these lines have the same checksum.
 fn line_with_checked_title(title: Str) -> List<u8> {

@@ -18,8 +18,11 @@ Command is cli.Cli
 Range is cli.Cli
 
 // Nothing is added until the cut is on the disk, so no power cut can mix it with what was cut off.
-claim before io.Appender.add(_, _) { io.Appender.sync returned _ }
-claim before io.Appender.cut_to(_, _) { not io.Appender.sync called }
+claim before io.Appender.add(_, _) {
+  io.Appender.sync returned _ and io.Appender.sync never failed
+}
+
+claim before io.Appender.cut_to(_, _) { not io.Appender.sync called or io.Appender.sync failed }
 
 // A log is only read under a lock, so no other run can cut it meanwhile.
 claim before io.File.read_at(_, _, _) { io.File.lock returned _ or io.open_appender returned _ }
@@ -40,6 +43,15 @@ const batch_size = 1 << 20
 
 fn warn(skip: Skip) { io.print_error("{skip}") }
 
+// What a failed sync lost still reads back, and the next run would build on it. The Appender tries
+// once to cut that off, and this tries again.
+fn sync_or_undo(edit log: io.Appender) {
+  log.sync() catch e {
+    log.cut_to(log.synced_size)
+    fail e
+  }
+}
+
 fn append(path: Path) {
   var log = io.open_appender(path)  // Other writers wait until this is dropped.
   ending =
@@ -50,7 +62,7 @@ fn append(path: Path) {
 
   // This syncs even if there's nothing to cut, in case the last run was killed just after its cut.
   log.cut_to(min(ending.resume_at, log.size))
-  log.sync()
+  sync_or_undo(edit log)
   log.add(List.filled(ending.resume_at - log.size, u8(0)))
 
   var writer = Writer.new(format, ending.resume_at), batch = List<u8>()
@@ -63,7 +75,7 @@ fn append(path: Path) {
   })
 
   log.add(batch)
-  log.sync()
+  sync_or_undo(edit log)
 }
 
 fn print_records(path: Path, range: Range) {

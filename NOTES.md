@@ -6,6 +6,8 @@
 - **What is an "intact" record?** Here it's one whose own bytes are undamaged, with no damaged header before it in its first block. A reader doesn't search a block for the next header, since it could then take a record's contents for a record.
 - **Should resuming cut off damage at the end of a log?** Here it doesn't. Only an unfinished write is cut, so that damaged bytes can still be salvaged by hand.
 - **Should a reader of a growing file notice that the writer cut it?** Here it can't, since it never asks for a byte twice, which is what lets it read a stream. README.md gives two ways to follow a log across a crash.
+- **Should `recover` refuse a file in which no header checks out?** Here it doesn't, since a log whose only block is ruined looks the same. So resuming with too small a block size can destroy the last record, and resuming a file that isn't a log changes it. If it refused, such a log would have to be removed by hand.
+- **Does the demo have to survive a failed sync that it can't undo?** Here it tries twice to cut off what wasn't saved. If both tries fail, or it's killed first, those bytes still read back, so the next append builds on them and succeeds, and a power cut can then lose the records of both. Surviving it would take a copy of the whole log for each append.
 
 ## Rules that must always hold
 1. What I append is what I read back, whatever its size, and no fragment crosses a block boundary.

@@ -40,7 +40,7 @@ fn main() {
 | `reader.push(offset, bytes)`, `close()`, `next()` | Drive a reader yourself, as for a stream or a growing file. `next` returns `:record`, `:skipped`, `:needs_bytes(offset)`, `:end_of_log` or `:end_of_range`. |
 
 ### Following a growing file across a crash
-**A reader is no longer valid once the writer cuts the file.** It may hold torn bytes that the writer has since replaced. It then skips good records that touch the same blocks as those bytes, and reports them as damage. This applies to any reader that's running at the time, including one in `drain`. Do one of these:
+**A reader is no longer valid once the writer cuts the file.** It may hold torn bytes that the writer has since replaced. It then loses good records that touch the same blocks as those bytes. It usually reports them as damage, but if the new bytes complete the torn ones, it silently delivers a record that isn't in the log. This applies to any reader that's running at the time, including one in `drain`. Do one of these:
 - Have the writer never cut. After a crash, it fills the file with zeros up to `format.next_boundary(size)`, and resumes there. Readers carry on as they are.
 - Stop the readers while the writer cuts, and replace each with `Reader.for_range(format, last.offset + 1)`, where `last` is the last record that it delivered.
 
@@ -84,7 +84,7 @@ For every block size, and every log of up to 2^48 bytes, however ruined:
 - `Reader.next` always returns and never panics.
 - A reader asks for bytes only when it has less than a block of them unused. After a push, its buffer has at most twice its unused bytes, plus the new ones.
 
-The demo takes a lock before it reads its file. It adds nothing until a sync has succeeded, and doesn't ask for a cut after that.
+The demo takes a lock before it reads its file. It never adds to the file between asking for a cut and a sync that succeeds.
 
 Where the proofs stop:
 - They assume that the bytes which a reader was given don't change while it's in use, and that it's only closed, or given an empty read, at the log's end. See "Following a growing file across a crash".
@@ -101,6 +101,6 @@ These are tested, mostly on logs that are damaged at random (rules.tests) or cra
 - Any one reader accounts for each record that was written in its range, as delivered, skipped or unfinished.
 - `drain` and `recover` finish, and a failure that they pass on is the callback's own.
 - Both ways of following a growing file across a crash.
-- The demo works. It's also tried under simulated kills and power cuts, and on a real file with a record of 128 MiB.
+- The demo works. It's also tried under simulated kills and power cuts, and on a real file with a record of 128 MiB. If it can't undo a failed sync, a later power cut can lose records (see NOTES.md).
 
 A caller's mistakes are checked at run time, and panic: a range that ends before it starts, a push at the wrong offset or after `close`, a count from `read_at` that's outside its buffer, and a log of more than 2^56 bytes.

@@ -2,7 +2,7 @@
 // and the bytes that each crash changed.
 
 import random
-import ./helpers { Written, copy_some, read_log, small, sort_events, write_sizes }
+import ./helpers { Written, copy_some, read_log, small, sort_events, write_all, write_sizes }
 import ./recordlog { Ending, Event, Format, Reader, Record, Writer }
 import ./rules { Sample, end_of, random_record, resized }
 
@@ -135,4 +135,15 @@ test "a reader that's kept after a cut reports what was written over its bytes a
   found = sort_events(catch_up(edit follower, resumed.bytes))
   expect found.records == resumed.records[2..]
   expect found.skips.map(skip => (skip.start, skip.end)) == [(14, 32)]
+}
+
+// The torn record only lacks zeros, and the resumed log has padding in their place.
+test "a reader that's kept after a cut may deliver the record that was cut off" {
+  var follower = Reader.new(small)
+  torn = write_all(small, [List.filled(21, u8(0))])
+  expect catch_up(edit follower, torn.bytes[..25]) == []
+
+  resumed = write_sizes(small, [10, 3])
+  expect catch_up(edit follower, resumed.bytes)
+    == [:record(torn.records[0]), :record(resumed.records[1])]
 }

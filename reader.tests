@@ -109,6 +109,12 @@ test "to a reader with another format, the whole log is damage" {
     == Found { records: [], skips, ending: clean_end(128) }
 }
 
+// This is the limit that NOTES.md gives.
+test "with too small a block size, the end of a good record can look unfinished" {
+  log = write_sizes(Format { block_size: 64 }, [26])
+  expect read_log(small, log.bytes).ending == Ending { resume_at: 32, unfinished_size: 5 }
+}
+
 // The records are at 0, 14 and 110.
 test "a reader that starts in the middle of a block or a record says what it passed over" {
   log = write_sizes(small, [3, 52, 3])

@@ -109,10 +109,11 @@ test "to a reader with another format, the whole log is damage" {
     == Found { records: [], skips, ending: clean_end(128) }
 }
 
-// This is the limit that NOTES.md gives.
-test "with too small a block size, the end of a good record can look unfinished" {
-  log = write_sizes(Format { block_size: 64 }, [26])
-  expect read_log(small, log.bytes).ending == Ending { resume_at: 32, unfinished_size: 5 }
+test "with too small a block size, the end of a good record isn't taken for an unfinished write" {
+  log = write_all(Format {}, [List.filled(4090, u8('x'))])
+  skips = [Skip { start: 0, end: 4101, cause: :bad_header }]
+  expect read_log(Format { block_size: 4096 }, log.bytes)
+    == Found { records: [], skips, ending: none }
 }
 
 // The records are at 0, 14 and 110.

@@ -45,6 +45,16 @@ test "a damaged last block is kept, and appending resumes in the next" with scen
   })
 }
 
+test "a file that isn't a log is refused, and stays as it was" with scenarios {
+  scenarios.run(main, autostart: false, () => {
+    notes = "These are my notes, not a log.\n"
+    write_file("notes", notes)
+    refused = run_command(each("append notes", "read notes"), input: "four\n")
+    expect refused.exit_code == 1 and refused.stdout == ""
+    expect read_file_bytes("notes") == copy notes.bytes
+  })
+}
+
 test "whatever fails, a record of several blocks is added whole or not at all" with scenarios {
   with_log(_ => check_all_or_nothing("append log", input: "x".repeat(70_000), reads: ["read log"]))
 }

@@ -68,6 +68,22 @@ pub spec fn record_end(format: Format, log: [u8], at: Int) -> Int {
   if fragment.is_last { end } else { record_end(format, log, end) }
 }
 
+// Whether nothing shows that `log` was written with this format, and it's more than a crash in a
+// log's first write leaves.
+pub spec fn is_unrecognized(format: Format, log: [u8]) -> Bool {
+  log.size >= 11 and not are_zeros_from(log, 0) and not finds_header(format, log, 0)
+}
+
+// Whether a scan from `at` finds a header. Until it has, it goes on to each next block.
+pub spec fn finds_header(format: Format, log: [u8], at: Int) -> Bool {
+  decreases log.size - at
+
+  if at < 0 or at + 11 > log.size { return false }
+
+  parse_header(format, at, log[at..at + 11]) is not none
+    or finds_header(format, log, at + room_at(format, at))
+}
+
 // Whether `ending` cuts off only an unfinished write, and gives a place where appending is safe.
 pub spec fn is_safe_ending(format: Format, log: [u8], ending: Ending) -> Bool {
   is_unfinished(format, log, ending.resume_at)

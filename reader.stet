@@ -133,7 +133,7 @@ spec fn Reader.is_still_reading(self, earlier: Reader) -> Bool {
 spec fn Reader.ends_safely(self, earlier: Reader, event: Event) -> Bool {
   every log: List<u8> {
     if earlier.is_reading(log) and event is :end_of_log(ending) {
-      contents.is_safe_ending(@format, log, ending)
+      contents.is_safe_ending(@format, log, ending) and not contents.is_unrecognized(@format, log)
     }
   }
 }

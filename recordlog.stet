@@ -5,7 +5,7 @@ pub module
 
 must only panic explicitly
 
-import ./contents { Entry, intact_records, is_safe_ending }
+import ./contents { Entry, intact_records, is_safe_ending, is_unrecognized }
 import ./events
 import ./format as formats
 import ./reader as readers
@@ -50,7 +50,7 @@ pub fn drain<E>(
   // Resuming at the ending that it returns loses no record (see proved.stet).
   claim every log: List<u8> {
     if succeeds and result is some(ending) and (old reader).is_reading(log) and has_only_read(log) {
-      is_safe_ending(reader.format, log, ending)
+      is_safe_ending(reader.format, log, ending) and not is_unrecognized(reader.format, log)
     }
   }
 
@@ -97,6 +97,11 @@ pub fn recover<E>(
     if succeeds and has_only_read(log) {
       deliver.calls.size == intact_records(format, log).size and is_safe_ending(format, log, result)
     }
+  }
+
+  // It never says to resume a file that isn't this log.
+  claim every log: List<u8> {
+    if succeeds and has_only_read(log) { not is_unrecognized(format, log) }
   }
 
   var reader = Reader.new(format)

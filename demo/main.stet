@@ -24,6 +24,10 @@ claim before io.Appender.add(_, _) {
 
 claim before io.Appender.cut_to(_, _) { not io.Appender.sync called or io.Appender.sync failed }
 
+// A file is only changed once it has been recovered as a log.
+claim before io.Appender.cut_to(_, _) { recordlog.recover returned _ }
+claim before io.Appender.add(_, _) { recordlog.recover returned _ }
+
 // A log is only read under a lock, so no other run can cut it meanwhile.
 claim before io.File.read_at(_, _, _) { io.File.lock returned _ or io.open_appender returned _ }
 

@@ -6,7 +6,6 @@
 - **What is an "intact" record?** Here it's one whose own bytes are undamaged, with no damaged header before it in its first block. A reader doesn't search a block for the next header, since it could then take a record's contents for a record.
 - **Should resuming cut off damage at the end of a log?** Here it doesn't. Only an unfinished write is cut, so that damaged bytes can still be salvaged by hand.
 - **Should a reader of a growing file notice that the writer cut it?** Here it can't, since it never asks for a byte twice, which is what lets it read a stream. README.md gives two ways to follow a log across a crash.
-- **Should `recover` refuse a file in which no header checks out?** Here it doesn't, since a log whose only block is ruined looks the same. So resuming with too small a block size can destroy the last record, and resuming a file that isn't a log changes it. If it refused, such a log would have to be removed by hand.
 - **Does the demo have to survive a failed sync that it can't undo?** Here it tries twice to cut off what wasn't saved. If both tries fail, or it's killed first, those bytes still read back, so the next append builds on them and succeeds, and a power cut can then lose the records of both. Surviving it would take a copy of the whole log for each append.
 
 ## Rules that must always hold
@@ -16,6 +15,7 @@
 4. Readers of adjacent byte ranges deliver each intact record exactly once between them.
 5. If I resume where the reader says, I lose no record that could be read, and what I append can be read.
 6. No bytes, however ruined, crash or hang the reader.
+7. I'm never told to resume an unrecognized file.
 
 ## Other rules
 - A damaged payload loses only its own record. A damaged header loses the rest of its block.
@@ -28,4 +28,5 @@
 - A range is from its start up to, but not including, its end. A record belongs to the range that has the first byte of its first header.
 - A reader that starts after offset 0 and sees no record start gives no position for resuming. Start it earlier.
 - A file that can't be cut can be filled with zeros up to `format.next_boundary(size)`, and resumed there. Its unfinished record is then skipped, or delivered if all that it lacked was zeros.
-- With the wrong Format, a reader reports the whole log as damaged. Resuming with it then could cut off up to 10 bytes, or zeros, at the end.
+- An unrecognized file is one skip, whose cause is `bad_header`. Only a reader from offset 0 refuses it, so the demo's `read --start 1` exits with 0.
+- A file is judged as it is now. Cutting off an unfinished write that has its only good header leaves it unrecognized until a record is appended, unless all that's left is zeros. So does filling up a torn first header with zeros.

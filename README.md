@@ -33,11 +33,29 @@ fn main() {
 | `Format { block_size, log_id }` | A log's settings, which its writer and readers must share. Blocks are 32 KiB unless you choose another power of two from 16 to 65,536. Logs with different ids reject each other's bytes. |
 | `Writer.new(format, position)` | Starts a log, or continues one at `resume_at`. |
 | `writer.append(edit out, record)` | Adds a record's bytes to `out`, and returns its offset in the log. |
-| `recover(format, read_at, on_record, on_skip)` | Reads a whole log, and returns its `Ending { resume_at, unfinished_size }`. |
+| `recover(format, read_at, on_record, on_skip)` | Reads a whole log, and returns its `Ending { resume_at, unfinished_size }`. It fails with `Unrecognized` if the file isn't this log. |
 | `Reader.new(format, offset)` | Takes bytes from any offset, and delivers the records from the next block boundary on. |
 | `Reader.for_range(format, start, end)` | Delivers the records that start in a range. It reads from the start of the range's first block, and past `end` as far as the next record. If it can't read some bytes before its first record, it skips them as `unreadable_start`. The reader of an earlier range reports those too, so leave that cause out when you join ranges. |
-| `drain(edit reader, read_at, on_record, on_skip)` | Runs either reader to its end. It returns the `Ending`, or none if this reader can't tell how the log ends. |
-| `reader.push(offset, bytes)`, `close()`, `next()` | Drive a reader yourself, as for a stream or a growing file. `next` returns `:record`, `:skipped`, `:needs_bytes(offset)`, `:end_of_log` or `:end_of_range`. |
+| `drain(edit reader, read_at, on_record, on_skip)` | Runs either reader to its end. It returns the `Ending`, or none if this reader can't tell how the log ends. It fails as `recover` does. |
+| `reader.push(offset, bytes)`, `close()`, `next()` | Drive a reader yourself, as for a stream or a growing file. `next` returns `:record`, `:skipped`, `:needs_bytes(offset)`, `:end_of_log`, `:end_of_range` or `:unrecognized`. |
+
+### A file that isn't this log
+A file is *unrecognized* if it has at least 11 bytes, isn't all zeros, and has no header that checks out where a reader looks for one. That's how any other file looks, or a log with another Format. All of its bytes are skipped, and the reader that would have given the ending refuses it instead, so the example above leaves it as it was. One good header of any kind is enough to recognize a file, even if its payload is torn or damaged. There are two limits:
+- **A file of up to 10 bytes, or of zeros alone, is never refused,** since a crash in a log's first write leaves those. It's taken for an unfinished write, and resuming cuts off all of it.
+- **A real log is refused if the first header of each block is ruined,** as when its only block is. A power cut during its first write can do that.
+
+If you're sure of the file and its Format, import `Ending` and `Unrecognized` too, and go on at the next block. The rest of the example then only adds zeros before it appends, and cuts nothing:
+
+```stet
+  ending = recordlog.recover(
+    format,
+    (at, edit into) => file.read_at(at, edit into),
+    record => Console.print("{record.offset}: {record.bytes.utf8_lossy()}"),
+    skip => Log.line("{skip}"),
+  ) catch Unrecognized(_) {
+    Ending { resume_at: format.next_boundary(file.size()), unfinished_size: 0 }
+  }
+```
 
 ### Following a growing file across a crash
 **A reader is no longer valid once the writer cuts the file.** It may hold torn bytes that the writer has since replaced. It then loses good records that touch the same blocks as those bytes. It usually reports them as damage, but if the new bytes complete the torn ones, it silently delivers a record that isn't in the log. This applies to any reader that's running at the time, including one in `drain`. Do one of these:
@@ -45,7 +63,7 @@ fn main() {
 - Stop the readers while the writer cuts, and replace each with `Reader.for_range(format, last.offset + 1)`, where `last` is the last record that it delivered.
 
 ## The demo
-demo/main.stet keeps lines of text in a log. Unlike the example above, it locks the file and undoes a failed write. A read and an append wait for each other, so don't pipe one into the other on the same log.
+demo/main.stet keeps lines of text in a log. Unlike the example above, it locks the file and undoes a failed write. A read and an append wait for each other, so don't pipe one into the other on the same log. If it's refused a file, it says why and exits with 1.
 
     stet build demo/main.stet -o tmp/demo
     printf 'one\ntwo\nthree\n' | tmp/demo append tmp/log
@@ -77,14 +95,15 @@ Two files state the format apart from the code. layout.stet says which bytes hol
 For every block size, and every log of up to 2^48 bytes, however ruined:
 - **What's appended reads back.** The writer follows the format, and no fragment crosses a block boundary. Appending to a new or resumed log adds just that record to its intact ones.
 - **A reader delivers exactly the intact records of its range,** in order, however its bytes are split into chunks. It doesn't ask for more bytes while those that it has hold another. For `Reader.new`, the range is from the next block boundary on.
-- **`drain` and `recover` pass on those records and no others,** and all of them if they return, however few bytes each read gives. They never succeed once a read or another callback has failed.
+- **`drain` and `recover` pass on those records and no others,** and all of them if they return, however few bytes each read gives. They never succeed, or refuse the file, once a read or another callback has failed.
 - **Writing over one block loses only records that touch it.** Cutting a log short loses none that ends before the cut.
 - **Readers of adjacent ranges deliver each intact record exactly once** between them.
 - **Resuming at an `Ending` is safe, after any number of crashes.** The intact records stay the same, and the next one that's appended can be read. All that's cut off is fragments that don't end a record, followed by zeros, a fragment that's cut short, or up to 10 bytes.
+- **No reader says to resume an unrecognized file, or refuses any other.** The same goes for `drain` and `recover`.
 - `Reader.next` always returns and never panics.
 - A reader asks for bytes only when it has less than a block of them unused. After a push, its buffer has at most twice its unused bytes, plus the new ones.
 
-The demo takes a lock before it reads its file. It never adds to the file between asking for a cut and a sync that succeeds.
+The demo takes a lock before it reads its file, and only cuts it or adds to it once `recover` has succeeded. It never adds to the file between asking for a cut and a sync that succeeds.
 
 Where the proofs stop:
 - They assume that the bytes which a reader was given don't change while it's in use, and that it's only closed, or given an empty read, at the log's end. See "Following a growing file across a crash".
@@ -96,8 +115,9 @@ Where the proofs stop:
 These are tested, mostly on logs that are damaged at random (rules.tests) or crash again and again (crashes.tests). Those tests also try the proved rules, against the records that were really written.
 - A damaged record fails its checksums, and fragments of different records aren't joined, within the limits under "The format".
 - Skipped ranges: every byte is in a record, a skipped range, the unfinished write or padding, each skip has the right cause, and `drain` passes it on.
+- All of an unrecognized file is skipped.
 - A torn write is reported as unfinished, and not as damage.
-- Which reader gives the ending. Readers of adjacent ranges report, between them, just the skipped ranges and ending that one reader would, apart from `unreadable_start`.
+- Which reader gives the ending or the refusal. Readers of adjacent ranges report, between them, just the skipped ranges and ending that one reader would, apart from `unreadable_start`.
 - Any one reader accounts for each record that was written in its range, as delivered, skipped or unfinished.
 - `drain` and `recover` finish, and a failure that they pass on is the callback's own.
 - Both ways of following a growing file across a crash.

@@ -2,8 +2,10 @@
 // and the bytes that each crash changed.
 
 import random
-import ./helpers { Written, copy_some, read_log, small, sort_events, write_all, write_sizes }
-import ./recordlog { Ending, Event, Format, Reader, Record, Writer }
+import ./helpers {
+  Written, copy_some, ending_past, read_log, small, sort_events, write_all, write_sizes,
+}
+import ./recordlog { Ending, Event, Format, Reader, Record, Unrecognized, Writer }
 import ./rules { Sample, end_of, random_record, resized }
 
 const rounds = 8
@@ -48,23 +50,36 @@ fn recovered(edit rng: random.Rng, format: Format, log: [u8]) -> (List<Record>, 
     (offset, edit into) => copy_some(log, 1 + rng.below(100), offset, edit into),
     record => records.push(record),
     _ => {},
-  )
+  ) catch Unrecognized(_) {
+    ending_past(format, log.size)
+  }
 
   (records, ending)
 }
 
 test "a record that survives one crash survives all the later ones" (seed: u64) {
   var rng = random.new(seed), log = List<u8>(), survivors = List<Record>()
+  var good_headers = List<Int>()  // The offsets of those that start a block.
   format = random_format(edit rng)
   for _ in 0..rounds {
     written = append_some(edit rng, format, log)
     sample = Sample { format, written, damaged: after_power_cut(edit rng, written.bytes, log.size) }
     survivors += written.records.filter(record => sample.is_intact(record))
 
+    // The earlier rounds' headers may be ruined, so only this round's can be compared.
+    for at in format.next_boundary(log.size)..written.bytes.size by format.block_size {
+      if sample.is_unchanged(at, at + 11) { good_headers.push(at) }
+    }
+
+    is_trivial = sample.damaged.size < 11 or sample.damaged.all(byte => byte == 0)
+    expect read_log(format, sample.damaged).is_refused
+      == (good_headers.is_empty() and not is_trivial)
+
     (records, ending) = recovered(edit rng, format, sample.damaged)
     expect records == survivors
     expect survivors.all(record => end_of(format, record) <= ending.resume_at)
     log = resized(sample.damaged, ending.resume_at)
+    good_headers.retain(at => at < log.size)
   }
 }
 
@@ -82,7 +97,7 @@ fn catch_up(edit reader: Reader, log: [u8]) -> List<Event> {
     match reader.next() {
       :needs_bytes(at) if at < log.size => reader.push(at, log[at..])
       :needs_bytes(_) => return events
-      :end_of_log(_) | :end_of_range => panic("the log is still open")
+      :end_of_log(_) | :end_of_range | :unrecognized => panic("the log is still open")
       event => events.push(event)
     }
   }

@@ -7,6 +7,8 @@ pub type Event =
   | end_of_log(Ending)
   // The reader is done, and only one that read another part can say how the log ends.
   | end_of_range
+  // In place of an ending, after a skip of all the bytes. See `Unrecognized`.
+  | unrecognized
 
 pub data Record { offset: Size, bytes: List<u8> }
 
@@ -36,4 +38,14 @@ pub data Ending {
 
   // How many bytes an unfinished final write left at `resume_at`, or 0 if there was none.
   unfinished_size: Size,
+}
+
+// A file has at least 11 bytes, isn't all zeros, and has no header that checks out. Resuming it
+// could damage what someone else wrote, so there's no ending.
+pub data Unrecognized {}
+
+Unrecognized is Shown {
+  fn text(self) -> LogLine {
+    "no header checks out, so the file isn't a log, has another Format or is wholly ruined"
+  }
 }

@@ -5,7 +5,7 @@
 pub type BlockSize = Int where 16 <= it <= 65_536 and it.is_power_of_two()
 
 // A log doesn't store its Format, but each header's checksum depends on it. So to a reader with
-// another Format, the whole log looks damaged.
+// another Format, the whole log looks damaged, and is refused.
 pub data Format {
   block_size: BlockSize = 32_768,
 

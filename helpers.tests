@@ -44,13 +44,19 @@ pub fn events_of(take reader: Reader, log: [u8], chunk_size: Size = 1 << 16) -> 
   }
 }
 
-pub data Found { records: List<Record>, skips: List<Skip>, ending: Ending? }
+pub data Found {
+  records: List<Record>,
+  skips: List<Skip>,
+  ending: Ending?,
+  is_refused: Bool = false,
+}
 
 pub fn sort_events(events: [Event]) -> Found {
   Found {
     records: events.filter_map(event => if event is :record(record) { record } else { none }),
     skips: events.filter_map(event => if event is :skipped(skip) { skip } else { none }),
     ending: if events.last() is some(:end_of_log(ending)) { ending } else { none },
+    is_refused: events.last() is some(:unrecognized),
   }
 }
 
@@ -67,3 +73,13 @@ pub fn copy_some(log: [u8], limit: Size, offset: Size, edit into: [u8]) -> Int {
 }
 
 pub fn clean_end(resume_at: Size) -> Ending { Ending { resume_at, unfinished_size: 0 } }
+
+// How README.md goes on from a refusal.
+pub fn ending_past(format: Format, size: Size) -> Ending { clean_end(format.next_boundary(size)) }
+
+// The reader's ending, or where a caller who's sure of a refused file goes on.
+pub fn where_to_resume(format: Format, log: [u8]) -> Ending {
+  found = read_log(format, log)
+  if found.is_refused { return ending_past(format, log.size) }
+  found.ending else panic("a whole log has an ending")
+}

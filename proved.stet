@@ -1,7 +1,7 @@
 // Proves the rules that take more than one function's claims to state. Nothing imports this file.
 
 import ./contents { Entry, can_append_at, intact_records, record_end }
-import ./recordlog { Ending, Format, Reader, Record, Skip, Writer }
+import ./recordlog { Ending, Format, Reader, Record, Skip, Unrecognized, Writer }
 
 // Appending adds its record to those that can be read, and changes no other. It's then safe again.
 pub fn append(edit writer: Writer, edit log: List<u8>, record: [u8]) -> Size {
@@ -124,9 +124,9 @@ spec fn no_callback_failed() -> Bool {
   Caller.read_at never failed and Caller.on_record never failed and Caller.on_skip never failed
 }
 
-pub fn drain_for_any_caller(edit reader: Reader) -> Ending? fails Failure {
+pub fn drain_for_any_caller(edit reader: Reader) -> Ending? fails Failure | Unrecognized {
   claim if succeeds { Caller.on_record.calls.size == recordlog.deliver.calls.size }
-  claim if succeeds { no_callback_failed() }
+  claim if succeeds or fails Unrecognized(_) { no_callback_failed() }
 
   recordlog.drain(
     edit reader,
@@ -136,9 +136,9 @@ pub fn drain_for_any_caller(edit reader: Reader) -> Ending? fails Failure {
   )
 }
 
-pub fn recover_for_any_caller(format: Format) -> Ending fails Failure {
+pub fn recover_for_any_caller(format: Format) -> Ending fails Failure | Unrecognized {
   claim if succeeds { Caller.on_record.calls.size == recordlog.deliver.calls.size }
-  claim if succeeds { no_callback_failed() }
+  claim if succeeds or fails Unrecognized(_) { no_callback_failed() }
 
   recordlog.recover(
     format,

@@ -3,7 +3,9 @@
 part proofs/reader
 
 import crc
-import ./contents { Entry, can_append_at, in_range, intact_records, scan, record_at }
+import ./contents {
+  Entry, can_append_at, finds_header, in_range, intact_records, is_unrecognized, scan, record_at,
+}
 import ./events { Cause, Ending, Event, Record, Skip }
 import ./format { Format }
 import ./header { Header, header_size }
@@ -23,6 +25,7 @@ type Phase =
 type Stage =
   | seeking     // It only reports bytes that may have held the start of a record in its range.
   | unanchored  // It reports what it skips, but not how the log ends.
+  | doubting    // It began at 0, and has seen no header, so the file may not be this log at all.
   | anchored    // It reports just what a reader of the whole log would.
 
 pub type Reader {
@@ -129,11 +132,17 @@ spec fn Reader.is_still_reading(self, earlier: Reader) -> Bool {
   }
 }
 
-// Whether the ending in `event`, if it has one, is safe in any log that `earlier` was reading.
+// Whether the ending or refusal in `event`, if any, is right for any log that `earlier` was
+// reading.
 spec fn Reader.ends_safely(self, earlier: Reader, event: Event) -> Bool {
   every log: List<u8> {
-    if earlier.is_reading(log) and event is :end_of_log(ending) {
-      contents.is_safe_ending(@format, log, ending) and not contents.is_unrecognized(@format, log)
+    if earlier.is_reading(log) {
+      match event {
+        :end_of_log(ending) =>
+          contents.is_safe_ending(@format, log, ending) and not is_unrecognized(@format, log)
+        :unrecognized => is_unrecognized(@format, log)
+        else => true
+      }
     }
   }
 }
@@ -152,7 +161,7 @@ pub fn Reader.new(format: Format, offset: Size = 0) -> Reader {
     contents.scan_can_skip_blocks(format, log, 0, boundary, boundary, 1 << 56)
   }
 
-  stage: Stage = if offset == 0 { :anchored } else { :unanchored }
+  stage: Stage = if offset == 0 { :doubting } else { :unanchored }
   Reader { format, input: Input.new(offset), stage, phase: :in_garbage, settled: offset }
 }
 
@@ -174,7 +183,7 @@ pub fn Reader.for_range(format: Format, start: Size, end: Size = Size.largest())
   }
 
   offset = format.block_start(start)
-  stage: Stage = if start == 0 and end > 0 { :anchored } else { :seeking }
+  stage: Stage = if start == 0 and end > 0 { :doubting } else { :seeking }
   Reader { format, input: Input.new(offset), start, end, stage, settled: offset }
 }
 
@@ -233,7 +242,8 @@ pub fn Reader.next(edit self) -> Event {
   claim @has_passed_only(old self, if result is :record(record) { record } else { none })
   claim if result is not :record(_) | :skipped(_) { @has_none_left(result is :needs_bytes(_)) }
 
-  // It says to cut off only an unfinished write, and to resume where a record can be found.
+  // It says to cut off only an unfinished write, and to resume where a record can be found. In
+  // place of that, it refuses an unrecognized file, and no other.
   claim @is_still_reading(old self) and @ends_safely(old self, result)
 
   if @stage is :seeking and @seek() is some(event) { return event }
@@ -312,6 +322,7 @@ fn Reader.seek(edit self) -> Event? {
     }
 
     if piece is :fragment(header) and header.kind.starts_record and @input.offset >= @start {
+      proof @recognizes(header)
       @stage = :anchored
       return none
     }
@@ -379,9 +390,10 @@ fn Reader.add_fragment(edit self, header: Header) -> Record? {
   claim @has_passed_only(old self, result) and @phase is :between_records | :in_record
 
   proof @can_append_after(:fragment(header))
+  proof @recognizes(header)
   size = header.fragment_size()
+  if header.kind.starts_record or @stage is :doubting { @stage = :anchored }
   if header.kind.starts_record {
-    @stage = :anchored
     @record.clear()
     @record_checksum = 0
   } else if @phase is not :in_record {
@@ -449,11 +461,16 @@ fn Reader.finish(edit self) -> Event {
   claim @is_still_reading(old self) and @ends_safely(old self, result)
 
   if @phase is :in_zeros and not is_all_zeros(@input.bytes()) { @skip_over(0, :bad_header) }
-  if @stage is :unanchored and @settled < @input.end {
-    @skip_over(@input.bytes().size, :partial_block)
+
+  // If a header's worth of bytes is left, it's a good one whose payload is torn. If nothing is
+  // settled, the file is shorter than a header, or all zeros.
+  is_refused = @stage is :doubting and @input.bytes().size < header_size and @settled > 0
+  if (is_refused or @stage is :unanchored) and @settled < @input.end {
+    @skip_over(@input.bytes().size, if is_refused { :bad_header } else { :partial_block })
   }
 
   if @skip.take() is some(skip) { return :skipped(skip) }
+  if is_refused { return :unrecognized }
   if @stage is :unanchored { return :end_of_range }
 
   // A record that was added to a block after garbage would be skipped along with it.

@@ -92,7 +92,15 @@ test "a damaged size in the last header isn't taken for an unfinished write" {
   var log = write_sizes(small, [3])
   log.bytes[8] = 20
   skips = [Skip { start: 0, end: 14, cause: :bad_header }]
-  expect read_log(small, log.bytes) == Found { records: [], skips, ending: clean_end(32) }
+  expect read_log(small, log.bytes) == Found { records: [], skips, ending: none, is_refused: true }
+
+  log = write_sizes(small, [3, 3])
+  log.bytes[14 + 8] = 6
+  expect read_log(small, log.bytes) == Found {
+    records: log.records[..1],
+    skips: [Skip { start: 14, end: 28, cause: :bad_header }],
+    ending: clean_end(32),
+  }
 }
 
 test "a record that's abandoned for another is skipped" {
@@ -102,18 +110,50 @@ test "a record that's abandoned for another is skipped" {
   expect found.skips == [Skip { start: 0, end: 32, cause: :missing_end }]
 }
 
-test "to a reader with another format, the whole log is damage" {
+test "to a reader with another format, the whole log is damage, and is refused" {
   log = write_sizes(small, [3, 52, 3])
   skips = [Skip { start: 0, end: 124, cause: :bad_header }]
   expect read_log(each(Format { ..small, log_id: 1 }, Format { block_size: 64 }), log.bytes)
-    == Found { records: [], skips, ending: clean_end(128) }
+    == Found { records: [], skips, ending: none, is_refused: true }
 }
 
 test "with too small a block size, the end of a good record isn't taken for an unfinished write" {
   log = write_all(Format {}, [List.filled(4090, u8('x'))])
-  skips = [Skip { start: 0, end: 4101, cause: :bad_header }]
-  expect read_log(Format { block_size: 4096 }, log.bytes)
-    == Found { records: [], skips, ending: none }
+  format = Format { block_size: 4096 }
+  reader = if each(false, true) { Reader.new(format) } else { Reader.for_range(format, 0, 100) }
+  expect events_of(reader, log.bytes)
+    == [:skipped(Skip { start: 0, end: 4101, cause: :bad_header }), :unrecognized]
+  expect events_of(Reader.for_range(format, 100, 4101), log.bytes)
+    == [:skipped(Skip { start: 100, end: 4101, cause: :unreadable_start }), :end_of_range]
+}
+
+test "a refusal is repeated for as long as it's asked for" {
+  var reader = Reader.new(small)
+  reader.push(0, "These are my notes, not a log, or so I hope.")
+  reader.close()
+  expect reader.next() == :skipped(Skip { start: 0, end: 44, cause: :bad_header })
+  for _ in 0..2 { expect reader.next() == :unrecognized }
+}
+
+test "what a crash in a log's first write leaves is unfinished, and isn't refused" {
+  log = write_all(Format {}, ["one".bytes, "two".bytes, "three".bytes]).bytes
+  file = if each(false, true) { List.filled(100, u8(0)) } else { log[..each(0, 5, 10, 11, 12)] }
+  expect events_of(Reader.new(Format {}), file)
+    == [:end_of_log(Ending { resume_at: 0, unfinished_size: file.size })]
+}
+
+test "one good header is enough to recognize a log, even if it starts no record" {
+  var log = write_sizes(small, [30]).bytes
+  log[..32].fill(255)
+  log[51] ^= each(0, 1)
+  expect events_of(Reader.new(small), log)
+    == [:skipped(Skip { start: 0, end: 52, cause: :bad_header }), :end_of_log(clean_end(52))]
+
+  size = each(43..52)
+  expect events_of(Reader.new(small), log[..size]) == [
+    :skipped(Skip { start: 0, end: 32, cause: :bad_header }),
+    :end_of_log(Ending { resume_at: 32, unfinished_size: size - 32 }),
+  ]
 }
 
 // The records are at 0, 14 and 110.

@@ -20,18 +20,20 @@ pub type Record = events.Record
 pub type Skip = events.Skip
 pub type Cause = events.Cause
 pub type Ending = events.Ending
+pub type Unrecognized = events.Unrecognized
 
 const chunk_size = 65_536
 
 // Passes each of a reader's records and skipped ranges on, in the log's order. Returns how the log
-// ends, if this reader can tell. `read_at` copies bytes from an offset in the log to the start of a
-// buffer, and returns how many there were, which is 0 only at the log's end.
+// ends, if this reader can tell, or fails with `Unrecognized` if the file isn't this log. `read_at`
+// copies bytes from an offset in the log to the start of a buffer, and returns how many there were,
+// which is 0 only at the log's end.
 pub fn drain<E>(
   edit reader: Reader,
   read_at: fn(Size, edit [u8]) -> Int fails E,
   on_record: fn(Record) fails E,
   on_skip: fn(Skip) fails E,
-) -> Ending? fails E {
+) -> Ending? fails E | Unrecognized {
   // It passes on all the intact records that the reader had left, in order, and no others.
   claim before deliver(record, _) {
     every log: List<u8> {
@@ -51,6 +53,13 @@ pub fn drain<E>(
   claim every log: List<u8> {
     if succeeds and result is some(ending) and (old reader).is_reading(log) and has_only_read(log) {
       is_safe_ending(reader.format, log, ending) and not is_unrecognized(reader.format, log)
+    }
+  }
+
+  // It refuses only a file that isn't this log.
+  claim every log: List<u8> {
+    if fails Unrecognized and (old reader).is_reading(log) and has_only_read(log) {
+      is_unrecognized(reader.format, log)
     }
   }
 
@@ -75,6 +84,7 @@ pub fn drain<E>(
       }
       :end_of_log(ending) => return ending
       :end_of_range => return none
+      :unrecognized => fail Unrecognized {}
     }
   }
 }
@@ -85,7 +95,7 @@ pub fn recover<E>(
   read_at: fn(Size, edit [u8]) -> Int fails E,
   on_record: fn(Record) fails E,
   on_skip: fn(Skip) fails E,
-) -> Ending fails E {
+) -> Ending fails E | Unrecognized {
   // It passes on all of the log's intact records, in order, and no others.
   claim before deliver(record, _) {
     every log: List<u8> {
@@ -99,9 +109,11 @@ pub fn recover<E>(
     }
   }
 
-  // It never says to resume a file that isn't this log.
+  // It never says to resume a file that isn't this log, and refuses no other.
   claim every log: List<u8> {
-    if succeeds and has_only_read(log) { not is_unrecognized(format, log) }
+    if (succeeds or fails Unrecognized) and has_only_read(log) {
+      succeeds == not is_unrecognized(format, log)
+    }
   }
 
   var reader = Reader.new(format)

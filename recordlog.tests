@@ -1,4 +1,7 @@
-import ./helpers { Found, clean_end, copy_some, events_of, small, sort_events, write_sizes }
+import ./helpers {
+  Found, clean_end, copy_some, ending_past, events_of, read_log, small, sort_events, write_all,
+  write_sizes,
+}
 
 type Unreadable { offset: Int }
 
@@ -61,4 +64,53 @@ test "a failed read isn't taken for the log's end" {
     _ => {},
     _ => {},
   ) fails Unreadable { offset: bad_offset }
+}
+
+fn one_two_three() -> List<u8> {
+  write_all(Format {}, ["one".bytes, "two".bytes, "three".bytes]).bytes
+}
+
+test "recovery refuses a log with another id, or whose only block is ruined" {
+  var log = one_two_three(), skips = List<Skip>()
+  format = Format { log_id: each(0, 1) }
+  if format.log_id == 0 { log[0] ^= u8(1 << each(0..8)) }
+  expect recover(
+    format,
+    (offset, edit into) => copy_some(log, 7, offset, edit into),
+    _ => panic("it has no record"),
+    skip => skips.push(skip),
+  ) fails Unrecognized {}
+  expect skips == [Skip { start: 0, end: 44, cause: :bad_header }]
+}
+
+test "a callback's failure isn't taken for a refusal" {
+  expect recover(
+    Format { log_id: 1 },
+    (offset, edit into) => copy_some(one_two_three(), 7, offset, edit into),
+    _ => {},
+    skip => fail Unreadable { offset: skip.end },
+  ) fails Unreadable { offset: 44 }
+}
+
+test "a caller who's sure of a refused file can go on, and cuts nothing" {
+  format = Format {}
+  var ruined = one_two_three()
+  ruined[0] ^= 1
+  ending = recover(
+    format,
+    (at, edit into) => copy_some(ruined, 7, at, edit into),
+    _ => {},
+    _ => {},
+  ) catch Unrecognized(_) {
+    ending_past(format, ruined.size)
+  }
+
+  var log = copy ruined, writer = Writer.new(format, ending.resume_at)
+  log.grow_to(ending.resume_at, 0)
+  expect writer.append(edit log, "four") == 32_768 and log[..44] == ruined
+  expect read_log(format, log) == Found {
+    records: [Record { offset: 32_768, bytes: "four".bytes }],
+    skips: [Skip { start: 0, end: 32_768, cause: :bad_header }],
+    ending: clean_end(32_783),
+  }
 }

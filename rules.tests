@@ -4,9 +4,10 @@
 import crc
 import random
 import ./helpers {
-  Written, clean_end, events_of, read_log, small, sort_events, write_all, write_sizes,
+  Written, clean_end, events_of, read_log, small, sort_events, where_to_resume, write_all,
+  write_sizes,
 }
-import ./recordlog { Event, Format, Reader, Record, Skip, Writer }
+import ./recordlog { Ending, Event, Format, Reader, Record, Skip, Writer }
 
 pub data Sample { format: Format, written: Written, damaged: List<u8> }
 
@@ -58,7 +59,7 @@ pub fn end_of(format: Format, record: Record) -> Int {
   record.offset + record.bytes.size + 11 * (1 + later_blocks)
 }
 
-fn Sample.is_unchanged(self, start: Int, end: Int) -> Bool {
+pub fn Sample.is_unchanged(self, start: Int, end: Int) -> Bool {
   @damaged.slice(start, end) == some(@written.bytes[start..end])
 }
 
@@ -78,6 +79,44 @@ test "exactly the intact records are delivered" (seed: u64) {
   })
 }
 
+// Each block that was written starts with a header, and a reader finds no other without that one.
+fn Sample.is_unrecognized(self) -> Bool {
+  for at in 0..@written.bytes.size by @format.block_size {
+    if @is_unchanged(at, at + 11) { return false }
+  }
+
+  @damaged.size >= 11 and @damaged.any(byte => byte != 0)
+}
+
+fn refusal(size: Size) -> List<Event> {
+  [:skipped(Skip { start: 0, end: size, cause: :bad_header }), :unrecognized]
+}
+
+test "exactly the unrecognized files are refused, with all of their bytes skipped" (seed: u64) {
+  for_each_sample(seed, (sample, edit rng) => {
+    size = sample.damaged.size
+    for reader in [
+      Reader.new(sample.format),
+      Reader.for_range(sample.format, 0, 1 + rng.below(size + 1)),
+    ] {
+      events = events_of(reader, sample.damaged, 1 + rng.below(200))
+      expect events.has(:unrecognized) == sample.is_unrecognized()
+      if sample.is_unrecognized() { expect events == refusal(size) }
+    }
+  })
+}
+
+test "one byte that isn't zero makes a file of zeros unrecognized, unless it's too short" {
+  var file = List.filled(each(1..=80), u8(0))
+  file[each(0..file.size)] = 1
+  expect events_of(Reader.new(small), file)
+    == if file.size >= 11 {
+      refusal(file.size)
+    } else {
+      [:end_of_log(Ending { resume_at: 0, unfinished_size: file.size })]
+    }
+}
+
 test "each byte is in one record, one skipped range, the unfinished write or padding" (seed: u64) {
   for_each_sample(seed, (sample, edit _rng) => {
     var covered = 0
@@ -86,12 +125,13 @@ test "each byte is in one record, one skipped range, the unfinished write or pad
         :record(record) => (record.offset, end_of(sample.format, record))
         :skipped(skip) => (skip.start, skip.end)
         :end_of_log(ending) => (sample.damaged.size - ending.unfinished_size, sample.damaged.size)
+        :unrecognized => (sample.damaged.size, sample.damaged.size)
         else => panic("a whole log has no such event")
       }
 
       room = sample.format.block_size - covered % sample.format.block_size
       expect covered <= start <= covered + if room <= 11 { room } else { 0 }
-      expect start < end or event is :end_of_log(_)
+      expect start < end or event is :end_of_log(_) | :unrecognized
       covered = end
     }
   })
@@ -139,7 +179,7 @@ test "an unreadable start comes first, and only has lost bytes of its range" (se
     start = rng.below(size + 1)
     end = start + rng.below(size + 1)
     whole = read_log(sample.format, sample.damaged)
-    ending = whole.ending else panic("a whole log has an ending")
+    ending = where_to_resume(sample.format, sample.damaged)
     reader = Reader.for_range(sample.format, start, end)
     for index, event in events_of(reader, sample.damaged, 1 + rng.below(200)) {
       if event is :skipped(skip) and skip.cause is :unreadable_start {
@@ -187,7 +227,7 @@ fn Sample.looks_unfinished(self, start: Int) -> Bool {
 
 test "resuming cuts off only what looks like an unfinished write" (seed: u64) {
   for_each_sample(seed, (sample, edit _rng) => {
-    ending = read_log(sample.format, sample.damaged).ending else panic("a whole log has an ending")
+    ending = where_to_resume(sample.format, sample.damaged)
     expect ending.unfinished_size == max(sample.damaged.size - ending.resume_at, 0)
     expect sample.looks_unfinished(ending.resume_at)
   })
@@ -199,7 +239,7 @@ pub fn resized(log: [u8], size: Size) -> List<u8> {
 
 test "resuming loses nothing, and what's added can be read" (seed: u64) {
   for_each_sample(seed, (sample, edit rng) => {
-    ending = read_log(sample.format, sample.damaged).ending else panic("a whole log has an ending")
+    ending = where_to_resume(sample.format, sample.damaged)
     var log = resized(sample.damaged, ending.resume_at)
     var writer = Writer.new(sample.format, ending.resume_at)
     var expected = read_log(sample.format, sample.damaged).records

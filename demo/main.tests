@@ -51,6 +51,8 @@ test "a file that isn't a log is refused, and stays as it was" with scenarios {
     write_file("notes", notes)
     refused = run_command(each("append notes", "read notes"), input: "four\n")
     expect refused.exit_code == 1 and refused.stdout == ""
+    expect refused.stderr.starts_with("skipped bytes 0..31 (bad_header)\n")
+    expect refused.stderr.contains("no header checks out, so the file isn't a log")
     expect read_file_bytes("notes") == copy notes.bytes
   })
 }
@@ -100,7 +102,14 @@ test "a power cut doesn't join a record to the unfinished one that it replaces"
       expect record.bytes.first_items(3) == record.bytes.last_items(3)
     },
     _ => {},
-  )
+  ) catch recordlog.Unrecognized(_) {
+    // The power cut has ruined the first header, as well as losing the second.
+    var replaced = List<u8>(), new_writer = Writer.new(format)
+    _ = new_writer.append(edit replaced, line_with_checked_title("new"))
+    left = io.read("log")
+    expect left[..11] != torn[..11] and left[..11] != replaced[..11]
+    return
+  }
 }
 
 test "a read misses no record while an append replaces an unfinished write" with scenarios {

@@ -24,6 +24,18 @@ pub proof fn can_append_after(format: Format, log: [u8], at: Int, place: Int) {
   leads_on(format, log, block_start(format, at), at, place)
 }
 
+// A header where a fragment could start is the first in its block, or follows a good one.
+pub proof fn header_is_found(format: Format, log: [u8], from: Int, at: Int) {
+  require 0 <= from <= at and from % format.block_size == 0
+  require can_append_at(format, log, at) and fragment_at(format, log, at) is not none
+  decreases at - from
+
+  claim finds_header(format, log, from)
+
+  next = from + room_at(format, from)
+  if next <= at { header_is_found(format, log, next, at) }
+}
+
 proof fn leads_on(format: Format, log: [u8], from: Int, at: Int, place: Int) {
   require 0 <= from <= at < from + room_at(format, from) and at <= place
   require leads_to(format, log, from, at) and leads_to(format, log, at, place)

@@ -14,6 +14,8 @@ spec fn Reader.is_in_step(self, log: [u8]) -> Bool {
   }
 
   (@stage is not :anchored or (at <= log.size and can_append_at(@format, log, resume_at)))
+    and (@stage is not :anchored or finds_header(@format, log, 0))
+    and (@stage is not :doubting or @has_found_no_header(log))
     and match @phase {
       :between_records => @settled == at and (at >= log.size or can_append_at(@format, log, at))
       :in_record =>
@@ -21,6 +23,34 @@ spec fn Reader.is_in_step(self, log: [u8]) -> Bool {
       :in_zeros => is_at_boundary and (is_unfinished or not contents.are_zeros_from(log, at))
       :in_garbage => @settled == at and (is_at_boundary or @stage is :unanchored)
     }
+}
+
+// Whether the bytes that were used are blocks with no header, and are settled unless they're zeros.
+spec fn Reader.has_found_no_header(self, log: [u8]) -> Bool {
+  at = @input.offset
+  at <= log.size
+    and (at % @format.block_size == 0 or at == log.size)
+    and (@settled % @format.block_size == 0 or @settled == log.size)
+    and @phase is not :in_record
+    and finds_header(@format, log, 0) == finds_header(@format, log, at)
+    and if @settled == 0 {
+      every earlier in 0..at { log[earlier] == 0 }
+    } else {
+      log.size >= 11 and not contents.are_zeros_from(log, 0)
+    }
+}
+
+// A header that a reader gets to is one that a scan from 0 finds, or comes after one in its block.
+proof fn Reader.recognizes(self, header: Header) {
+  require is_piece_at(@format, @input.offset, @input.bytes(), @input.is_closed, :fragment(header))
+  require if @phase is :in_garbage { @input.offset % @format.block_size == 0 }
+
+  claim every log: List<u8> {
+    if @is_reading(log) { finds_header(@format, log, 0) }
+  } by {
+    @can_append_after(:fragment(header))
+    contents.header_is_found(@format, log, 0, @input.offset)
+  }
 }
 
 // A reader only looks for a piece where a fragment could start, and the same is true after it.

@@ -99,7 +99,7 @@ For every block size, and every log of up to 2^48 bytes, however ruined:
 - **Writing over one block loses only records that touch it.** Cutting a log short loses none that ends before the cut.
 - **Readers of adjacent ranges deliver each intact record exactly once** between them.
 - **Resuming at an `Ending` is safe, after any number of crashes.** The intact records stay the same, and the next one that's appended can be read. All that's cut off is fragments that don't end a record, followed by zeros, a fragment that's cut short, or up to 10 bytes.
-- **No reader says to resume an unrecognized file, or refuses any other.** The same goes for `drain` and `recover`.
+- **No reader says to resume an unrecognized file, or refuses any other.** The same goes for `drain` and `recover`. Such a file has no intact record. Filling it with zeros up to the next boundary makes none, and the next one that's appended can be read.
 - `Reader.next` always returns and never panics.
 - A reader asks for bytes only when it has less than a block of them unused. After a push, its buffer has at most twice its unused bytes, plus the new ones.
 

@@ -46,6 +46,21 @@ pub fn resume(format: Format, edit log: List<u8>, ending: Ending) -> Writer {
   Writer.new(format, ending.resume_at)
 }
 
+// Going on from a refusal as README.md shows keeps every byte, and makes no record out of them.
+pub fn resume_past(format: Format, edit log: List<u8>) -> Writer {
+  proved require contents.is_unrecognized(format, log)
+
+  claim (old log).is_prefix_of(log)
+  claim intact_records(format, old log) == [] and intact_records(format, log) == []
+  claim result.format == format
+    and result.position == log.size
+    and can_append_at(format, log, log.size)
+
+  log.grow_to(format.next_boundary(log.size), 0)
+  proof contents.zeros_add_no_header(format, old log, log, 0)
+  Writer.new(format, log.size)
+}
+
 // Readers of adjacent ranges have, between them, just the records of the joined range. That of the
 // whole log has each intact record once.
 pub proof fn adjacent_ranges_share_the_records(

@@ -265,3 +265,22 @@ pub proof fn resizing_keeps_the_records(format: Format, log: [u8], ending: Endin
     scan_carries_on(format, log, resized, 0, resized.size)
   }
 }
+
+// Zeros can't complete a header, since its last byte is never 0.
+pub proof fn zeros_add_no_header(format: Format, log: [u8], longer: [u8], at: Int) {
+  require log.is_prefix_of(longer) and are_zeros_from(longer, log.size)
+  require at >= 0 and not finds_header(format, log, at)
+  decreases longer.size - at
+
+  claim scan(format, log, at) == [] and scan(format, longer, at) == []
+
+  if at < longer.size {
+    if at + 11 <= longer.size {
+      prove parse_header(format, at, longer[at..at + 11]) is none by {
+        unfold parse_header(format, at, longer[at..at + 11])
+      }
+    }
+
+    zeros_add_no_header(format, log, longer, at + room_at(format, at))
+  }
+}

@@ -277,12 +277,12 @@ test "fragments of different records aren't joined, even at the right offsets" {
   expect found.skips == [Skip { start: 0, end: 96, cause: :bad_checksum }]
 }
 
-// This is the limit that README.md gives, and the reason to sync a cut.
-test "fragments that end in their own CRC-32C can't be told apart" {
+test "fragments that end in their own CRC-32C aren't joined either" {
   first = concat(["a".repeat(17), crc.crc32c(0, "a".repeat(17)).le_bytes()])
   other = concat(["b".repeat(17), crc.crc32c(0, "b".repeat(17)).le_bytes()])
   log = write_all(small, [first + [1]]).bytes[..32] + write_all(small, [other + [2]]).bytes[32..]
-  expect read_log(small, log).records == [Record { offset: 0, bytes: first + [2] }]
+  expect events_of(Reader.new(small), log)
+    == [:skipped(Skip { start: 0, end: 44, cause: :bad_checksum }), :end_of_log(clean_end(44))]
 }
 
 test "a record that holds a fragment made for that very offset isn't taken apart" {

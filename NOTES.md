@@ -1,7 +1,6 @@
 # Notes
 
 ## Open questions about the spec
-- **Should the format tie fragments together by something stronger than a CRC?** Pieces of two records that were written to the same place can pass for one, as README.md says under "The format". So rule 2 depends on the caller's syncing each cut, and replacing its readers. A hash such as XXH32 in place of the record's CRC would make such a match as rare as any other, but needs a second format, or logs that are already stored couldn't be read.
 - **Does the format have to match an existing one?** The spec names none, so this package has its own. It resembles LevelDB's, which can't tell whether two fragments belong together.
 - **What is an "intact" record?** Here it's one whose own bytes are undamaged, with no damaged header before it in its first block. A reader doesn't search a block for the next header, since it could then take a record's contents for a record.
 - **Should resuming cut off damage at the end of a log?** Here it doesn't. Only an unfinished write is cut, so that damaged bytes can still be salvaged by hand.
@@ -10,7 +9,7 @@
 
 ## Rules that must always hold
 1. What I append is what I read back, whatever its size, and no fragment crosses a block boundary.
-2. I'm never given a record that's damaged, incomplete or pieced together from different records.
+2. I'm never given a record that's damaged, incomplete or pieced together from different records, even if they hold checksums of their own.
 3. Damage to one block costs me only records that touch that block, and I'm told which bytes were skipped, even if I read just one range.
 4. Readers of adjacent byte ranges deliver each intact record exactly once between them.
 5. If I resume where the reader says, I lose no record that could be read, and what I append can be read.

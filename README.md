@@ -19,7 +19,7 @@ fn main() {
 
   // This cuts off an unfinished write, or fills up a last block that's too damaged to add to.
   file.resize(ending.resume_at)
-  file.sync()  // Without this, a power cut could mix what was cut off into the next record.
+  file.sync()  // Without this, a power cut could bring back what was cut off.
 
   var writer = Writer.new(format, ending.resume_at), bytes = List<u8>()
   _ = writer.append(edit bytes, "two teas")
@@ -73,21 +73,21 @@ demo/main.stet keeps lines of text in a log. Unlike the example above, it locks 
     echo four | tmp/demo append tmp/log # removing an unfinished write at 28
     tmp/demo read tmp/log               # one, two, four
 
-bench/main.stet times the package in memory. On one core, it read 100-byte records at about 1.8 GB/s and wrote them at 3 GB/s. A reader holds one record in memory, and the bytes that it hasn't used yet. It lets go of used bytes at a later push.
+bench/main.stet times the package in memory. On one core, it read 100-byte records at about 1.6 GB/s and wrote them at 2 GB/s. A reader holds one record in memory, and the bytes that it hasn't used yet. It lets go of used bytes at a later push.
 
 ## The format
 A record is one *whole* fragment, or a *first*, any number of *middle* and a *last*. It's only split at block boundaries. If a block has 11 bytes or fewer left, they're padding. Each fragment has this header before its payload, with numbers in little-endian order:
 
 | Bytes | Field |
 |-|-|
-| 0..4 | CRC-32C of bytes 4..11, then the header's offset in the log (8 bytes), the log id (4) and the block size (4) |
-| 4..8 | CRC-32C of the record, from its first byte to the end of this fragment |
+| 0..4 | CRC-32C of the format's version (one byte, 2), then bytes 4..11, the header's offset in the log (8 bytes), the log id (4) and the block size (4) |
+| 4..8 | The low 32 bits of the XXH64 (seed 0) of the record, from its first byte to the end of this fragment |
 | 8..10 | The payload's size |
 | 10 | 1 whole, 2 first, 3 middle, 4 last |
 
-The first checksum ties a fragment to its place, and the second ties it to the fragments before it. They catch accidents, and miss random damage about once in 2^32 times. They don't stop someone who can edit the file.
+The first checksum ties a fragment to its place, and the second ties it to the fragments before it. They catch accidents, and miss random damage about once in 2^32 times. A mix of two records is skipped as `bad_checksum`, and is missed no more often, whatever standard checksums the records hold. That's why the second isn't a CRC. They don't stop someone who can edit the file, or who crafts records to collide. A log in the format's first version is unrecognized.
 
-**Sync the file after you resize it, and before you append.** A CRC can't always tell two records apart that were written to the same place. For example, it never notices if a part that ends in its own CRC-32C is swapped for another of that size. The sync keeps the disk from holding pieces of both.
+**Sync the file after you resize it, and before you append.** Otherwise a power cut can leave what was cut off among the new bytes.
 
 ## What's proved
 Two files state the format apart from the code. layout.stet says which bytes hold a record, and contents.stet says which records of any log are *intact*: those whose fragments all check out, and that can be reached by following headers from the start of their block. The rules that span several calls are in proved.stet.
@@ -113,7 +113,7 @@ Where the proofs stop:
 
 ## What's only tested
 These are tested, mostly on logs that are damaged at random (rules.tests) or crash again and again (crashes.tests). Those tests also try the proved rules, against the records that were really written.
-- A damaged record fails its checksums, and fragments of different records aren't joined, within the limits under "The format".
+- A damaged record fails its checksums, and fragments of different records aren't joined, even if they hold checksums of their own (mixes.tests), within the limits under "The format".
 - Skipped ranges: every byte is in a record, a skipped range, the unfinished write or padding, each skip has the right cause, and `drain` passes it on.
 - All of an unrecognized file is skipped.
 - A torn write is reported as unfinished, and not as damage.

@@ -3,10 +3,9 @@
 
 part proofs/contents, proofs/appending
 
-import crc { crc32c_of }
 import ./events { Ending }
 import ./format { Format }
-import ./layout
+import ./layout { checksum_of }
 
 pub spec data Entry { offset: Int, bytes: List<u8> }
 
@@ -53,7 +52,7 @@ pub spec fn record_at(
 
   fragment = try fragment_at(format, log, at)
   bytes = before + log[at + 11..at + fragment.size()]
-  if fragment.is_first != is_first or fragment.checksum != crc32c_of(0, bytes) { return none }
+  if fragment.is_first != is_first or fragment.checksum != checksum_of(bytes) { return none }
   if fragment.is_last { bytes } else { record_at(format, log, at + fragment.size(), bytes, false) }
 }
 

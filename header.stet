@@ -1,7 +1,8 @@
 // The 11 bytes in front of each fragment. Numbers are little-endian.
 //
-//     0..4    CRC-32C of bytes 4..11, the header's offset (8), the log id (4) and the block size (4)
-//     4..8    CRC-32C of the record, from its first byte to the end of this fragment
+//     0..4    CRC-32C of the format's version (1 byte), bytes 4..11, the header's offset (8), the
+//             log id (4) and the block size (4)
+//     4..8    low half of the XXH64 of the record, from its first byte to the end of this fragment
 //     8..10   size of the payload that follows
 //     10      kind: 1 whole, 2 first, 3 middle, 4 last
 //
@@ -14,6 +15,9 @@ import ./format { Format }
 import ./layout
 
 pub const header_size = 11
+
+// Each header's checksum covers this, so a log in another version of the format is refused.
+const version: u8 = 2
 
 // No kind has the code 0, so zeros are never a header.
 pub table Kind | code: u8 | starts_record: Bool | ends_record: Bool {
@@ -111,12 +115,13 @@ spec fn Header.is_stored_as(self, format: Format, offset: Int, bytes: [u8]) -> B
 }
 
 fn Header.checksum(self, format: Format, offset: Size) -> u32 {
-  var covered = [u8(0); 23]
-  covered.store_le32(0, @record_checksum)
-  covered.store_le16(4, @payload_size)
-  covered[6] = @kind.code
-  covered.store_le64(7, u64(offset))
-  covered.store_le32(15, format.log_id)
-  covered.store_le32(19, u32(format.block_size))
+  var covered = [u8(0); 24]
+  covered[0] = version
+  covered.store_le32(1, @record_checksum)
+  covered.store_le16(5, @payload_size)
+  covered[7] = @kind.code
+  covered.store_le64(8, u64(offset))
+  covered.store_le32(16, format.log_id)
+  covered.store_le32(20, u32(format.block_size))
   crc.crc32c(0, covered)
 }

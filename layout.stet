@@ -1,6 +1,7 @@
 // Says, for the proofs, which bytes hold a record. It calls none of the writer's or reader's code.
 
 import crc { crc32c_of }
+import xxh
 import ./format { Format }
 
 // Whether `stored`, found at `offset` in a log, is exactly the fragments that hold `record`. If
@@ -26,7 +27,7 @@ pub spec fn holds_record(
     format,
     offset + earlier,
     stored[earlier..earlier + 11],
-    crc32c_of(0, record),
+    checksum_of(record),
     size,
     code,
   )
@@ -37,6 +38,13 @@ pub spec fn holds_record(
     } else {
       holds_record(format, offset, stored[..earlier], before, false)
     }
+}
+
+// The checksum in a fragment's header, where `record` is the part up to that fragment's end.
+pub spec fn checksum_of(record: [u8]) -> u32 {
+  opaque
+
+  u32.wrap(xxh.xxh64_spec(record, 0))
 }
 
 pub spec fn kind_code(is_first: Bool, is_last: Bool) -> Int {
@@ -55,7 +63,7 @@ pub spec fn is_header(
   if bytes.size != 11 or not 0 <= offset <= 1 << 56 { return false }
 
   place = u64(offset).le_bytes()[..] + format.log_id.le_bytes() + u32(format.block_size).le_bytes()
-  bytes.load_le32(0) == crc32c_of(0, bytes[4..] + place)
+  bytes.load_le32(0) == crc32c_of(0, [2] + bytes[4..] + place)
     and bytes.load_le32(4) == record_checksum
     and bytes.load_le16(8) == payload_size
     and bytes[10] == code
@@ -73,7 +81,7 @@ pub proof fn add_fragment(
 ) {
   spec at = offset + stored.size
   spec room = format.block_size - at % format.block_size
-  spec checksum = crc32c_of(crc32c_of(0, record), payload)
+  spec checksum = checksum_of(record + payload)
 
   require offset >= 0
   require if stored.size == 0 {
@@ -93,11 +101,4 @@ pub proof fn add_fragment(
   require if is_last { 11 + payload.size <= room } else { 11 + payload.size == room }
 
   claim holds_record(format, offset, stored + header + payload, record + payload, is_last)
-  claim checksum == crc32c_of(0, record + payload)
-
-  checksum_continues(record, payload)
-}
-
-proof fn checksum_continues(first: [u8], second: [u8]) {
-  claim crc32c_of(crc32c_of(0, first), second) == crc32c_of(0, first + second)
 }

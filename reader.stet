@@ -2,7 +2,7 @@
 
 part proofs/reader
 
-import crc
+import ./checksum { RecordChecksum }
 import ./contents {
   Entry, can_append_at, finds_header, in_range, intact_records, is_unrecognized, scan, record_at,
 }
@@ -45,7 +45,7 @@ pub type Reader {
 
   // The record so far, and its checksum, in the phase `in_record`.
   record: List<u8> = [],
-  record_checksum: u32 = 0,
+  checksum: RecordChecksum = RecordChecksum.new(),
 
   // A range that may still grow, so it isn't reported until a record starts or the log ends.
   skip: Skip? = none,
@@ -65,7 +65,7 @@ pub type Reader {
   claim if @phase is :in_record {
     @stage is :anchored
       and @settled < @end
-      and @record_checksum == crc.crc32c_of(0, @record)
+      and @checksum.covered == @record
       and @has_just_read(@settled, @record, false)
   }
 
@@ -395,14 +395,15 @@ fn Reader.add_fragment(edit self, header: Header) -> Record? {
   if header.kind.starts_record or @stage is :doubting { @stage = :anchored }
   if header.kind.starts_record {
     @record.clear()
-    @record_checksum = 0
+    @checksum = RecordChecksum.new()
   } else if @phase is not :in_record {
     @skip_over(size, :missing_start)
     return none
   }
 
   payload = @input.bytes()[header_size..size]
-  if crc.crc32c(@record_checksum, payload) != header.record_checksum {
+  if @checksum.add(payload) != header.record_checksum {
+    @phase = :between_records  // The checksum is no longer that of the record so far.
     @skip_over(size, :bad_checksum)
     return none
   }
@@ -419,7 +420,6 @@ fn Reader.add_fragment(edit self, header: Header) -> Record? {
 
   @phase = :in_record
   @record.extend(payload)
-  @record_checksum = header.record_checksum
   @input.advance(size)
   if not header.kind.ends_record { return none }
 

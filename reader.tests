@@ -1,3 +1,4 @@
+import codec
 import ./recordlog { Writer }
 import ./helpers {
   Found, clean_end, events_of, read_log, small, sort_events, write_all, write_sizes,
@@ -47,6 +48,18 @@ test "a damaged payload costs only its own record" {
   found = read_log(small, log.bytes)
   expect found.records == log.records[1..]
   expect found.skips == [Skip { start: 0, end: 14, cause: :bad_checksum }]
+}
+
+test "any flipped bit in a payload is noticed" {
+  var log = write_all(Format {}, ["one".bytes, "two".bytes, "three".bytes])
+  expect log.records.map(record => record.offset) == [0, 14, 28] and log.bytes.size == 44
+
+  log.bytes[each(25..28)] ^= u8(1 << each(0..8))
+  expect read_log(Format {}, log.bytes) == Found {
+    records: [log.records[0], log.records[2]],
+    skips: [Skip { start: 14, end: 28, cause: :bad_checksum }],
+    ending: clean_end(44),
+  }
 }
 
 test "a damaged header costs the rest of its block" {
@@ -125,6 +138,20 @@ test "with too small a block size, the end of a good record isn't taken for an u
     == [:skipped(Skip { start: 0, end: 4101, cause: :bad_header }), :unrecognized]
   expect events_of(Reader.for_range(format, 100, 4101), log.bytes)
     == [:skipped(Skip { start: 100, end: 4101, cause: :unreadable_start }), :end_of_range]
+}
+
+// Its headers' checksums cover no version, and its records' are CRC-32Cs.
+test "a log in the first version of the format is refused" {
+  hex = [
+    "873644b8839206e3090001313233343536373839ebcdd6d63043d0c101000261",
+    "2c1bedeb3629a2e201000462070e983fd2ee56c8090002303132333435363738",
+    "1b99c0a93eabc8c80a0004396162636465666768690000000000000000000000",
+    "b7874f4100000000000001",
+  ].join("")
+  log = codec.from_hex(hex) else panic("it's hex")
+  size = each(11..=log.size)
+  expect events_of(Reader.new(Format { block_size: 32, log_id: 7 }), log[..size])
+    == [:skipped(Skip { start: 0, end: size, cause: :bad_header }), :unrecognized]
 }
 
 test "a refusal is repeated for as long as it's asked for" {

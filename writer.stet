@@ -1,6 +1,6 @@
 // Turns records into a log's bytes. The caller stores them.
 
-import crc
+import ./checksum { RecordChecksum }
 import ./format { Format, offset_after }
 import ./header { Header, can_hold_fragment, header_size, kind_of }
 import ./layout
@@ -32,12 +32,12 @@ pub fn Writer.append(edit self, edit out: List<u8>, record: [u8]) -> Size {
   start = @position
   spec padded = out
 
-  var written = 0, record_checksum: u32 = 0
+  var written = 0, checksum = RecordChecksum.new()
   loop {
     invariant written <= record.size and can_hold_fragment(@format.room_at(@position))
     invariant out.size == padded.size + @position - start and out[..padded.size] == padded
     invariant start <= @position and (written == 0) == (@position == start)
-    invariant record_checksum == crc.crc32c_of(0, record[..written])
+    invariant checksum.covered == record[..written]
 
     // The fragments so far hold the part that's written, and each pass adds one more.
     invariant if written > 0 {
@@ -49,8 +49,7 @@ pub fn Writer.append(edit self, edit out: List<u8>, record: [u8]) -> Size {
     size = min(record.size - written, @format.room_at(@position) - header_size)
     payload = record[written..written + size]
     kind = kind_of(written == 0, written + size == record.size)
-    record_checksum = crc.crc32c(record_checksum, payload)
-    header = Header { kind, payload_size: u16(size), record_checksum }
+    header = Header { kind, payload_size: u16(size), record_checksum: checksum.add(payload) }
     encoded = header.encode(@format, @position)
     proof layout.add_fragment(
       @format,

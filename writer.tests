@@ -38,15 +38,23 @@ test "the position follows the output" (records: List<List<u8>>) {
 // logs that are already stored can't be read.
 test "the stored format doesn't change" {
   var writer = Writer.new(Format { block_size: 32, log_id: 7 }), log = List<u8>()
-  for record in ["123456789", "ab", "0123456789abcdefghi", ""] {
+  for record in [
+    "123456789",
+    "ab",
+    "0123456789abcdefghi",
+    "",
+    "Nobody inspects the spammish repetition",
+  ] {
     _ = writer.append(edit log, record)
   }
 
   expect codec.hex(log)
     == [
-      "873644b8839206e3090001313233343536373839ebcdd6d63043d0c101000261",
-      "2c1bedeb3629a2e201000462070e983fd2ee56c8090002303132333435363738",
-      "1b99c0a93eabc8c80a0004396162636465666768690000000000000000000000",
-      "b7874f4100000000000001",
+      "82d70de683aee640090001313233343536373839640591c35b6e8ca901000261",
+      "d9b28702614ad092010004629a8ef1f2207dc08b090002303132333435363738",
+      "4870366bbb0dace70a0004396162636465666768690000000000000000000000",
+      "dd874d5399e9d8510000011a1b1c4d454150870a00024e6f626f647920696e73",
+      "72007da48cd7e186150003706563747320746865207370616d6d697368207265",
+      "c61d75b6f18b378a0800047065746974696f6e",
     ].join("")
 }

@@ -77,8 +77,7 @@ test "a failed sync is undone, even if the first try at that fails" with scenari
   })
 }
 
-// A part that ends in its own CRC-32C leaves the same mark on a record's checksum, whatever it
-// holds. So the first fragments of any two of these lines have the same checksum.
+// The first fragments of any two of these lines have the same CRC-32C.
 fn line_with_checked_title(title: Str) -> List<u8> {
   concat([title, crc.crc32c(0, title).le_bytes(), "x".repeat(33_000), title])
 }

@@ -179,7 +179,7 @@ proof fn scan_follows_layout(
     format,
     last,
     log[last..last + 11],
-    crc32c_of(0, record),
+    checksum_of(record),
     end - last - 11,
     layout.kind_code(last == offset, is_complete),
   )
@@ -187,7 +187,7 @@ proof fn scan_follows_layout(
       and found.is_first == (last == offset)
       and found.is_last == is_complete
       and last + found.size() == end
-      and found.checksum == crc32c_of(0, record) by {
+      and found.checksum == checksum_of(record) by {
     unfold parse_header(format, last, log[last..last + 11])
   }
 

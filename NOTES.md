@@ -1,11 +1,7 @@
 # Notes
 
 ## Open questions about the spec
-- **Does the format have to match an existing one?** The spec names none, so this package has its own. It resembles LevelDB's, which can't tell whether two fragments belong together.
-- **What is an "intact" record?** Here it's one whose own bytes are undamaged, with no damaged header before it in its first block. A reader doesn't search a block for the next header, since it could then take a record's contents for a record.
-- **Should resuming cut off damage at the end of a log?** Here it doesn't. Only an unfinished write is cut, so that damaged bytes can still be salvaged by hand.
-- **Should a reader of a growing file notice that the writer cut it?** Here it can't, since it never asks for a byte twice, which is what lets it read a stream. README.md gives two ways to follow a log across a crash.
-- **Does the demo have to survive a failed sync that it can't undo?** Here it tries twice to cut off what wasn't saved. If both tries fail, or it's killed first, those bytes still read back, so the next append builds on them and succeeds, and a power cut can then lose the records of both. Surviving it would take a copy of the whole log for each append.
+None.
 
 ## Rules that must always hold
 1. What I append is what I read back, whatever its size, and no fragment crosses a block boundary.
@@ -17,7 +13,8 @@
 7. I'm never told to resume an unrecognized file.
 
 ## Other rules
-- A damaged payload loses only its own record. A damaged header loses the rest of its block.
+- A damaged payload loses only its own record. A damaged header loses the rest of its block. A reader doesn't search a block for the next header, since it could then take a record's contents for a record.
+- Resuming cuts off only an unfinished write. Damage at the end of a log is kept, so that it can still be salvaged by hand.
 - Damage means bytes that changed in place, or a file that was cut or grew. A fragment is only valid at its own offset, so inserting or removing bytes loses all that follows, and logs can't be concatenated.
 - A log that ends in zeros, from where a header should be, has an unfinished write. A wiped last block looks the same, so it's reported that way too.
 - Zeros that an unfinished write follows are damage, and are kept. If nothing is appended after that write is cut, the next recovery cuts them too.

@@ -58,7 +58,7 @@ If you're sure of the file and its Format, import `Ending` and `Unrecognized` to
 ```
 
 ### Following a growing file across a crash
-**A reader is no longer valid once the writer cuts the file.** It may hold torn bytes that the writer has since replaced. It then loses good records that touch the same blocks as those bytes. It usually reports them as damage, but if the new bytes complete the torn ones, it silently delivers a record that isn't in the log. This applies to any reader that's running at the time, including one in `drain`. Do one of these:
+**A reader is no longer valid once the writer cuts the file.** It doesn't notice the cut, since it never asks for a byte twice. It may hold torn bytes that the writer has since replaced. It then loses good records that touch the same blocks as those bytes. It usually reports them as damage, but if the new bytes complete the torn ones, it silently delivers a record that isn't in the log. This applies to any reader that's running at the time, including one in `drain`. Do one of these:
 - Have the writer never cut. After a crash, it fills the file with zeros up to `format.next_boundary(size)`, and resumes there. Readers carry on as they are.
 - Stop the readers while the writer cuts, and replace each with `Reader.for_range(format, last.offset + 1)`, where `last` is the last record that it delivered.
 
@@ -73,10 +73,12 @@ demo/main.stet keeps lines of text in a log. Unlike the example above, it locks 
     echo four | tmp/demo append tmp/log # removing an unfinished write at 28
     tmp/demo read tmp/log               # one, two, four
 
+**The demo doesn't survive a failed sync that it can't undo.** It tries twice to cut off what wasn't saved. If both tries fail, or it's killed first, those bytes still read back, so the next append builds on them and succeeds, and a power cut can then lose the records of both.
+
 bench/main.stet times the package in memory. On one core, it read 100-byte records at about 1.6 GB/s and wrote them at 2 GB/s. A reader holds one record in memory, and the bytes that it hasn't used yet. It lets go of used bytes at a later push.
 
 ## The format
-A record is one *whole* fragment, or a *first*, any number of *middle* and a *last*. It's only split at block boundaries. If a block has 11 bytes or fewer left, they're padding. Each fragment has this header before its payload, with numbers in little-endian order:
+The format is this package's own. It resembles LevelDB's, but isn't compatible with it. A record is one *whole* fragment, or a *first*, any number of *middle* and a *last*. It's only split at block boundaries. If a block has 11 bytes or fewer left, they're padding. Each fragment has this header before its payload, with numbers in little-endian order:
 
 | Bytes | Field |
 |-|-|
@@ -121,6 +123,6 @@ These are tested, mostly on logs that are damaged at random (rules.tests) or cra
 - Any one reader accounts for each record that was written in its range, as delivered, skipped or unfinished.
 - `drain` and `recover` finish, and a failure that they pass on is the callback's own.
 - Both ways of following a growing file across a crash.
-- The demo works. It's also tried under simulated kills and power cuts, and on a real file with a record of 128 MiB. If it can't undo a failed sync, a later power cut can lose records (see NOTES.md).
+- The demo works. It's also tried under simulated kills and power cuts, and on a real file with a record of 128 MiB.
 
 A caller's mistakes are checked at run time, and panic: a range that ends before it starts, a push at the wrong offset or after `close`, a count from `read_at` that's outside its buffer, and a log of more than 2^56 bytes.

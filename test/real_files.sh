@@ -36,6 +36,18 @@ grep -q 'unfinished write' errors
 { seq 1 1000000; echo resumed; } | cmp - found
 test ! -s errors
 
+echo "A large file that isn't a log is refused, and stays as it was."
+cp lines notes
+for command in append read; do
+  status=0
+  echo added | ./demo "$command" notes > found 2> errors || status=$?
+  test "$status" -eq 1
+  test ! -s found
+  grep -q "skipped bytes 0..$(($(wc -c < lines))) (bad_header)" errors
+  grep -q 'no header checks out' errors
+  cmp notes lines
+done
+
 echo "Writers that run at the same time take turns."
 rm log
 for writer in 0 1 2 3; do

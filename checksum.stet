@@ -25,7 +25,6 @@ pub fn RecordChecksum.new() -> RecordChecksum {
   claim result.covered == []
 
   hash = Xxh64.new()
-  prove has_hashed(hash, []) by { unfold has_hashed(hash, []) }
   RecordChecksum { hash }
 }
 
@@ -53,6 +52,7 @@ proof fn gives_the_checksum(hash: Xxh64, bytes: [u8]) {
 
   claim u32.wrap(hash.hash_after([])) == layout.checksum_of(bytes)
 
+  // Hashing in chunks gives what hashing at once does, which is what XXH64's definition says.
   xxh.adds_concatenate64(Xxh64.new(), hash, bytes, [])
   xxh.new_matches_spec64(Xxh64.new(), 0, bytes)
 }

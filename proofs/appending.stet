@@ -275,12 +275,6 @@ pub proof fn zeros_add_no_header(format: Format, log: [u8], longer: [u8], at: In
   claim scan(format, log, at) == [] and scan(format, longer, at) == []
 
   if at < longer.size {
-    if at + 11 <= longer.size {
-      prove parse_header(format, at, longer[at..at + 11]) is none by {
-        unfold parse_header(format, at, longer[at..at + 11])
-      }
-    }
-
     zeros_add_no_header(format, log, longer, at + room_at(format, at))
   }
 }

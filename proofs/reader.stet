@@ -48,7 +48,6 @@ proof fn Reader.recognizes(self, header: Header) {
   claim every log: List<u8> {
     if @is_reading(log) { finds_header(@format, log, 0) }
   } by {
-    @can_append_after(:fragment(header))
     contents.header_is_found(@format, log, 0, @input.offset)
   }
 }

@@ -11,6 +11,9 @@ None.
 5. If I resume where the reader says, I lose no record that could be read, and what I append can be read.
 6. No bytes, however ruined, crash or hang the reader.
 7. I'm never told to resume an unrecognized file.
+8. The ending that's found from the end is always the one that a full recovery gives, whatever the bytes.
+9. Reading backward gives me each intact record exactly once, newest first, and no other.
+10. All that's proved of the package is proved in a program that imports it, too.
 
 ## Other rules
 - A damaged payload loses only its own record. A damaged header loses the rest of its block. A reader doesn't search a block for the next header, since it could then take a record's contents for a record.
@@ -26,3 +29,6 @@ None.
 - A file that can't be cut can be filled with zeros up to `format.next_boundary(size)`, and resumed there. Its unfinished record is then skipped, or delivered if all that it lacked was zeros.
 - An unrecognized file is one skip, whose cause is `bad_header`. Only a reader from offset 0 refuses it, so the demo's `read --start 1` exits with 0.
 - A file is judged as it is now. Cutting off an unfinished write that has its only good header leaves it unrecognized until a record is appended, unless all that's left is zeros. So does filling up a torn first header with zeros.
+- Reading backward from an offset is the mirror of `Reader.for_range(format, 0, offset)`. So it gives all of a record that starts before the offset, and the skip that follows that record, even beyond the offset. Before 0 it gives nothing, and refuses no file.
+- A file that's shorter than its given size is only noticed by a read that gives nothing. Reading backward from an early offset may never make one.
+- The demo's `last --count 0` has printed enough before it reads anything, so it refuses no file.

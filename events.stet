@@ -49,3 +49,12 @@ Unrecognized is Shown {
     "no header checks out, so the file isn't a log, has another Format or is wholly ruined"
   }
 }
+
+// A read at `offset` gave nothing, though that's within the size that was given for the log.
+pub data FileTooShort { offset: Size }
+
+FileTooShort is Shown {
+  fn text(self) -> LogLine {
+    "the file is shorter than its given size, and has no byte at {@offset}"
+  }
+}

@@ -24,6 +24,11 @@ pub fn write_sizes(format: Format, sizes: [Int]) -> Written {
   write_all(format, contents)
 }
 
+// The records are at 0, 14 and 28, and the log has 44 bytes.
+pub fn one_two_three() -> List<u8> {
+  write_all(Format {}, ["one".bytes, "two".bytes, "three".bytes]).bytes
+}
+
 // Runs a reader to its end, and returns all of its events but the requests for bytes.
 pub fn events_of(take reader: Reader, log: [u8], chunk_size: Size = 1 << 16) -> List<Event> {
   var running = reader, events = List<Event>()
@@ -63,6 +68,9 @@ pub fn sort_events(events: [Event]) -> Found {
 pub fn read_log(format: Format, log: [u8]) -> Found {
   sort_events(events_of(Reader.new(format), log))
 }
+
+// A failure of the caller's own.
+pub data Unreadable { offset: Int }
 
 // Acts as a `read_at` that copies at most `limit` bytes at a time, as a pipe might.
 pub fn copy_some(log: [u8], limit: Size, offset: Size, edit into: [u8]) -> Int {

@@ -36,6 +36,9 @@ pub type Reader {
   start: Size = 0,
   end: Size = Size.largest(),
 
+  // One that's only after the log's ending checks records, but doesn't hold or deliver them.
+  keeps_records: Bool = true,
+
   stage: Stage,
   phase: Phase = :between_records,
 
@@ -65,8 +68,8 @@ pub type Reader {
   claim if @phase is :in_record {
     @stage is :anchored
       and @settled < @end
-      and @checksum.covered == @record
-      and @has_just_read(@settled, @record, false)
+      and (@checksum.covered == @record or not @keeps_records)
+      and @has_just_read(@settled, @checksum.covered, false)
   }
 
 // Whether the bytes from `start` up to the first unused one are the fragments of `record`.
@@ -84,6 +87,8 @@ spec fn Reader.may_deliver(self, record: Record) -> Bool {
 
 // The intact records of `log` that this reader has yet to deliver.
 internal spec fn Reader.remaining(self, log: [u8]) -> [Entry] {
+  if not @keeps_records { return [] }
+
   at = if @phase is :in_garbage {
     contents.boundary_from(@format, @input.offset)
   } else {
@@ -185,6 +190,13 @@ pub fn Reader.for_range(format: Format, start: Size, end: Size = Size.largest())
   offset = format.block_start(start)
   stage: Stage = if start == 0 and end > 0 { :doubting } else { :seeking }
   Reader { format, input: Input.new(offset), start, end, stage, settled: offset }
+}
+
+// Works out how the log ends, in memory that doesn't grow with its records. `offset` is 0, or the
+// end of a fragment that ends a record, where nothing earlier is left unsettled.
+internal fn Reader.for_ending(format: Format, offset: Size) -> Reader {
+  stage: Stage = if offset == 0 { :doubting } else { :anchored }
+  Reader { format, input: Input.new(offset), keeps_records: false, stage, settled: offset }
 }
 
 // Gives the reader the log's next bytes, in a chunk of any size. They have to start at the offset
@@ -402,6 +414,7 @@ fn Reader.add_fragment(edit self, header: Header) -> Record? {
   }
 
   payload = @input.bytes()[header_size..size]
+  spec earlier = @checksum.covered
   if @checksum.add(payload) != header.record_checksum {
     @phase = :between_records  // The checksum is no longer that of the record so far.
     @skip_over(size, :bad_checksum)
@@ -412,21 +425,21 @@ fn Reader.add_fragment(edit self, header: Header) -> Record? {
     @format,
     @settled,
     @input.between(@settled, @input.offset),
-    @record,
+    earlier,
     @input.bytes()[..header_size],
     payload,
     header.kind.ends_record,
   )
 
   @phase = :in_record
-  @record.extend(payload)
+  if @keeps_records { @record.extend(payload) }
   @input.advance(size)
   if not header.kind.ends_record { return none }
 
   record = Record { offset: @settled, bytes: replace(edit @record, []) }
   @settled = @input.offset
   @phase = :between_records
-  record
+  if @keeps_records { record } else { none }
 }
 
 // Gives up on all that isn't settled, and on the next `size` bytes.

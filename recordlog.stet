@@ -5,9 +5,12 @@ pub module
 
 must only panic explicitly
 
+part from_end
+
 import ./contents { Entry, intact_records, is_safe_ending, is_unrecognized }
 import ./events
 import ./format as formats
+import ./piece { piece_at }
 import ./reader as readers
 import ./writer as writers
 
@@ -21,7 +24,9 @@ pub type Skip = events.Skip
 pub type Cause = events.Cause
 pub type Ending = events.Ending
 pub type Unrecognized = events.Unrecognized
+pub type FileTooShort = events.FileTooShort
 
+// This is a whole number of blocks in any Format.
 const chunk_size = 65_536
 
 // Passes each of a reader's records and skipped ranges on, in the log's order. Returns how the log

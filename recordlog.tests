@@ -1,9 +1,7 @@
 import ./helpers {
-  Found, clean_end, copy_some, ending_past, events_of, read_log, small, sort_events, write_all,
-  write_sizes,
+  Found, Unreadable, clean_end, copy_some, ending_past, events_of, one_two_three, read_log, small,
+  sort_events, write_sizes,
 }
-
-type Unreadable { offset: Int }
 
 test "recovery passes on each record and skipped range" {
   var log = write_sizes(small, [3, 52, 3]), records = List<Record>(), skips = List<Skip>()
@@ -64,10 +62,6 @@ test "a failed read isn't taken for the log's end" {
     _ => {},
     _ => {},
   ) fails Unreadable { offset: bad_offset }
-}
-
-fn one_two_three() -> List<u8> {
-  write_all(Format {}, ["one".bytes, "two".bytes, "three".bytes]).bytes
 }
 
 test "recovery refuses a log with another id, or whose only block is ruined" {

@@ -38,7 +38,7 @@ fn damage(edit rng: random.Rng, format: Format, edit log: List<u8>) {
   }
 }
 
-fn for_each_sample<E>(seed: u64, check: fn(Sample, edit random.Rng) fails E) fails E {
+pub fn for_each_sample<E>(seed: u64, check: fn(Sample, edit random.Rng) fails E) fails E {
   var rng = random.new(seed)
   for round in 0..21 {
     // Small blocks have the most edges, and large ones are slow, so just one sample has those.

@@ -1,0 +1,76 @@
+// Opens a log from its end. Fragments can only be found from the start of their block, so this goes
+// back a chunk of blocks at a time, and reads each chunk forward.
+
+part of recordlog
+
+// Gives the ending or the refusal that `recover` would for a log of `size` bytes, without checking
+// its earlier records. It reads nothing more than 64 KiB before the end of the last intact record,
+// and holds no record. `read_at` is as for `drain`, and is asked for no byte from `size` on. If it
+// gives none before that, this fails with `FileTooShort`.
+pub fn find_ending<E>(
+  format: Format,
+  size: Size,
+  read_at: fn(Size, edit [u8]) -> Int fails E,
+) -> Ending fails E | Unrecognized | FileTooShort {
+  var chunk = List.filled(chunk_size, u8(0)), end = size, found: Size? = none
+  while end > 0 and found is none {
+    start = start_of_chunk(end - 1)
+    fill(start, edit chunk[..end - start], read_at)
+    found = last_record_end(format, start, chunk[..end - start])
+    end = start
+  }
+
+  // What follows may be a long unfinished write, which is only one if all of its checksums match.
+  var reader = Reader.for_ending(format, found else 0)
+  loop {
+    match next_event(edit reader, size, edit chunk, read_at) {
+      :skipped(_) => {}
+      :end_of_log(ending) => return ending
+      :unrecognized => fail Unrecognized {}
+      else => panic("this reader delivers no record, and reaches the log's end")
+    }
+  }
+}
+
+fn start_of_chunk(offset: Size) -> Size { offset - offset % chunk_size }
+
+// Returns the end of the last fragment that ends a record, intact or not. `blocks` were found at
+// `offset`, and only the log's end can have cut the last one short.
+fn last_record_end(format: Format, offset: Size, blocks: [u8]) -> Size? {
+  var at = offset, found: Size? = none
+  while piece_at(format, at, blocks[at - offset..], true) is some(piece) {
+    at = formats.offset_after(at, piece.size())
+    if piece is :fragment(header) and header.kind.ends_record { found = at }
+  }
+
+  found
+}
+
+// Returns a reader's next event but a request for bytes, from a log of `size` bytes.
+fn next_event<E>(
+  edit reader: Reader,
+  size: Size,
+  edit chunk: [u8],
+  read_at: fn(Size, edit [u8]) -> Int fails E,
+) -> Event fails E | FileTooShort {
+  loop {
+    event = reader.next()
+    :needs_bytes(offset) = event else return event
+    wanted = (size - offset).clamp(0, chunk.size)
+    fill(offset, edit chunk[..wanted], read_at)
+    reader.feed(offset, chunk[..wanted])
+  }
+}
+
+// Reads all of `into` from `offset`, however few bytes each read gives.
+fn fill<E>(offset: Size, edit into: [u8], read_at: fn(Size, edit [u8]) -> Int fails E)
+    fails E | FileTooShort {
+  var filled = 0
+  while filled < into.size {
+    at = formats.offset_after(offset, filled)
+    size = fetch(at, edit into[filled..], read_at)
+    if size == 0 { fail FileTooShort { offset: at } }
+    if not 0 < size <= into.size - filled { panic("read_at returns how many bytes it copied") }
+    filled += size
+  }
+}

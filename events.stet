@@ -40,6 +40,9 @@ pub data Ending {
   unfinished_size: Size,
 }
 
+// What a caller who's reading backward wants after a record.
+pub type Flow = go_on | stop
+
 // A file has at least 11 bytes, isn't all zeros, and has no header that checks out. Resuming it
 // could damage what someone else wrote, so there's no ending.
 pub data Unrecognized {}

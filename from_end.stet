@@ -32,6 +32,56 @@ pub fn find_ending<E>(
   }
 }
 
+// Passes on the records that start before `before`, newest first, until `on_record` says to stop.
+// They and the skipped ranges are those of `Reader.for_range(format, 0, before)` in reverse, and it
+// refuses a file when that reader would. It has read nothing more than 64 KiB before a record that
+// it passes on. `size` and `read_at` are as for `find_ending`.
+pub fn read_backward<E>(
+  format: Format,
+  size: Size,
+  read_at: fn(Size, edit [u8]) -> Int fails E,
+  on_record: fn(Record) -> Flow fails E,
+  on_skip: fn(Skip) fails E,
+  before: Size = Size.largest(),
+) fails E | Unrecognized | FileTooShort {
+  var chunk = List.filled(chunk_size, u8(0)), end = min(before, size)
+  while end > 0 {
+    start = start_of_chunk(end - 1)
+    (found, is_refused) = read_range(format, size, start, end, edit chunk, read_at)
+    for event in reverse found {
+      if event is :skipped(skip) { on_skip(skip) }
+      if event is :record(record) and on_record(record) is :stop { return }
+    }
+
+    if is_refused { fail Unrecognized {} }
+    end = start
+  }
+}
+
+// Returns a range's share of the log's records and skips, and whether its reader refuses the file.
+// That reader goes on past `end` only as far as the next record, so no stretch is read by more than
+// two of them.
+fn read_range<E>(
+  format: Format,
+  size: Size,
+  start: Size,
+  end: Size,
+  edit chunk: [u8],
+  read_at: fn(Size, edit [u8]) -> Int fails E,
+) -> (List<Event>, Bool) fails E | FileTooShort {
+  require start <= end
+
+  var reader = Reader.for_range(format, start, end), found = List<Event>()
+  loop {
+    event = next_event(edit reader, size, edit chunk, read_at)
+    match event {
+      :skipped(Skip { cause: :unreadable_start, .. }) => {}  // An earlier range has these bytes.
+      :record(_) | :skipped(_) => found.push(event)
+      else => return (found, event is :unrecognized)
+    }
+  }
+}
+
 fn start_of_chunk(offset: Size) -> Size { offset - offset % chunk_size }
 
 // Returns the end of the last fragment that ends a record, intact or not. `blocks` were found at

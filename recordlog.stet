@@ -23,6 +23,7 @@ pub type Record = events.Record
 pub type Skip = events.Skip
 pub type Cause = events.Cause
 pub type Ending = events.Ending
+pub type Flow = events.Flow
 pub type Unrecognized = events.Unrecognized
 pub type FileTooShort = events.FileTooShort
 

@@ -24,9 +24,9 @@ claim before io.Appender.add(_, _) {
 
 claim before io.Appender.cut_to(_, _) { not io.Appender.sync called or io.Appender.sync failed }
 
-// A file is only changed once it has been recovered as a log.
-claim before io.Appender.cut_to(_, _) { recordlog.recover returned _ }
-claim before io.Appender.add(_, _) { recordlog.recover returned _ }
+// A file is only changed once its ending as a log has been found.
+claim before io.Appender.cut_to(_, _) { recordlog.find_ending returned _ }
+claim before io.Appender.add(_, _) { recordlog.find_ending returned _ }
 
 // A log is only read under a lock, so no other run can cut it meanwhile.
 claim before io.File.read_at(_, _, _) { io.File.lock returned _ or io.open_appender returned _ }
@@ -59,7 +59,7 @@ fn sync_or_undo(edit log: io.Appender) {
 fn append(path: Path) {
   var log = io.open_appender(path)  // Other writers wait until this is dropped.
   ending =
-    recordlog.recover(format, (at, edit into) => log.file.read_at(at, edit into), _ => {}, warn)
+    recordlog.find_ending(format, log.size, (at, edit into) => log.file.read_at(at, edit into))
   if ending.unfinished_size > 0 {
     io.print_error("removing an unfinished write at {ending.resume_at}")
   }

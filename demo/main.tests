@@ -38,8 +38,7 @@ test "an unfinished write is reported, and then written over" with scenarios {
 test "a damaged last block is kept, and appending resumes in the next" with scenarios {
   with_log(bytes => {
     write_file("log", concat([bytes[..14], "ruin", bytes[18..]]))
-    expect run_command("append log", input: "four\n")
-      == CommandResult { stderr: "skipped bytes 14..44 (bad_header)\n" }
+    expect run_command("append log", input: "four\n") == CommandResult {}
     expect run_command("read log")
       == CommandResult { stdout: "one\nfour\n", stderr: "skipped bytes 14..32768 (bad_header)\n" }
   })
@@ -49,9 +48,10 @@ test "a file that isn't a log is refused, and stays as it was" with scenarios {
   scenarios.run(main, autostart: false, () => {
     notes = "These are my notes, not a log.\n"
     write_file("notes", notes)
-    refused = run_command(each("append notes", "read notes"), input: "four\n")
+    command = each("append", "read")
+    refused = run_command("{command} notes", input: "four\n")
     expect refused.exit_code == 1 and refused.stdout == ""
-    expect refused.stderr.starts_with("skipped bytes 0..31 (bad_header)\n")
+    expect refused.stderr.starts_with("skipped bytes 0..31 (bad_header)\n") == (command != "append")
     expect refused.stderr.contains("no header checks out, so the file isn't a log")
     expect read_file_bytes("notes") == copy notes.bytes
   })

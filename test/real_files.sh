@@ -43,7 +43,11 @@ for command in append read; do
   echo added | ./demo "$command" notes > found 2> errors || status=$?
   test "$status" -eq 1
   test ! -s found
-  grep -q "skipped bytes 0..$(($(wc -c < lines))) (bad_header)" errors
+  if [ "$command" = append ]; then
+    test "$(wc -l < errors)" -eq 1
+  else
+    grep -q "skipped bytes 0..$(($(wc -c < lines))) (bad_header)" errors
+  fi
   grep -q 'no header checks out' errors
   cmp notes lines
 done

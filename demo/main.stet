@@ -8,13 +8,20 @@ import recordlog { Format, Reader, Skip, Writer }
 type Command =
   | append(log: cli.File)       // add each line of standard input as a record
   | read(log: cli.File, Range)  // print each record that starts in a range of bytes
+  | last(log: cli.File, Page)   // print the last records, newest first
 
 data Range {
   start: Size = 0,  // the range's first offset
   end: Size?,       // the offset after its last
 } where start <= (end else start), "--start is after --end"
 
+data Page {
+  count: Size = 10,  // how many records to print at most
+  before: Size?,     // the offset that they have to start before
+}
+
 Command is cli.Cli
+Page is cli.Cli
 Range is cli.Cli
 
 // Nothing is added until the cut is on the disk, so no power cut can mix it with what was cut off.
@@ -30,6 +37,7 @@ claim before io.Appender.add(_, _) { recordlog.find_ending returned _ }
 
 // A log is only read under a lock, so no other run can cut it meanwhile.
 claim before io.File.read_at(_, _, _) { io.File.lock returned _ or io.open_appender returned _ }
+claim before io.File.size(_) { io.File.lock returned _ or io.open_appender called }
 
 // No other call reads, changes or unlocks a log.
 claim never uses files except [
@@ -40,6 +48,7 @@ claim never uses files except [
   io.open,
   io.File.lock,
   io.File.read_at,
+  io.File.size,
 ]
 
 const format = Format {}
@@ -82,9 +91,14 @@ fn append(path: Path) {
   sync_or_undo(edit log)
 }
 
-fn print_records(path: Path, range: Range) {
+fn open_to_read(path: Path) -> io.File {
   file = io.open(path)
   file.lock(shared: true)  // A writer's cut would make the reader invalid.
+  file
+}
+
+fn print_records(path: Path, range: Range) {
+  file = open_to_read(path)
   var reader = Reader.for_range(format, range.start, range.end else Size.largest())
   io.with_stdout(print => {
     ending = recordlog.drain(
@@ -103,11 +117,34 @@ fn print_records(path: Path, range: Range) {
   })
 }
 
+fn print_last(path: Path, page: Page) {
+  file = open_to_read(path)
+  if page.count == 0 { return }
+
+  var left: Int = page.count
+  io.with_stdout(print => {
+    recordlog.read_backward(
+      format,
+      file.size(),
+      (at, edit into) => file.read_at(at, edit into),
+      record => {
+        print(record.bytes)
+        print("\n")
+        left -= 1
+        if left > 0 { :go_on } else { :stop }
+      },
+      warn,
+      before: page.before else Size.largest(),
+    )
+  })
+}
+
 fn main() -> u8 {
   command = cli.read<Command>("demo") catch e { return cli.report(e) }
   match command {
     :append(log) => append(log.path())
     :read(log, range) => print_records(log.path(), range)
+    :last(log, page) => print_last(log.path(), page)
   }
 
   0

@@ -21,6 +21,31 @@ test "a log is read whole, or in ranges" with scenarios {
   })
 }
 
+test "the last records are printed newest first, ten unless a count is given" with scenarios {
+  with_log(_ => {
+    expect run_command("last log") == CommandResult { stdout: "three\ntwo\none\n" }
+    expect run_command("last log --count 2") == CommandResult { stdout: "three\ntwo\n" }
+    expect run_command("last log --count 1 --before 28") == CommandResult { stdout: "two\n" }
+    expect run_command("last log --count 0") == CommandResult {}
+    expect run_command("last log --before 0") == CommandResult {}
+    expect run_command("last log --count=-1").exit_code == 2
+    expect run_command("last missing").exit_code == run_command("read missing").exit_code == 1
+
+    expect run_command("append log", input: "4\n5\n6\n7\n8\n9\n10\n11\n") == CommandResult {}
+    expect run_command("last log")
+      == CommandResult { stdout: "11\n10\n9\n8\n7\n6\n5\n4\nthree\ntwo\n" }
+  })
+}
+
+test "last reports only the skips that it passes" with scenarios {
+  with_log(bytes => {
+    write_file("log", concat([bytes[..25], [bytes[25] ^ 1], bytes[26..]]))
+    expect run_command("last log --count 1") == CommandResult { stdout: "three\n" }
+    expect run_command("last log --before 28")
+      == CommandResult { stdout: "one\n", stderr: "skipped bytes 14..28 (bad_checksum)\n" }
+  })
+}
+
 test "an unfinished write is reported, and then written over" with scenarios {
   with_log(bytes => {
     write_file("log", bytes[..42])
@@ -29,6 +54,7 @@ test "an unfinished write is reported, and then written over" with scenarios {
       stderr: "the log ends in an unfinished write at 28\n",
     }
 
+    expect run_command("last log") == CommandResult { stdout: "two\none\n" }
     expect run_command("append log", input: "four\n")
       == CommandResult { stderr: "removing an unfinished write at 28\n" }
     expect run_command("read log") == CommandResult { stdout: "one\ntwo\nfour\n" }
@@ -48,12 +74,24 @@ test "a file that isn't a log is refused, and stays as it was" with scenarios {
   scenarios.run(main, autostart: false, () => {
     notes = "These are my notes, not a log.\n"
     write_file("notes", notes)
-    command = each("append", "read")
+    command = each("append", "read", "last")
     refused = run_command("{command} notes", input: "four\n")
     expect refused.exit_code == 1 and refused.stdout == ""
     expect refused.stderr.starts_with("skipped bytes 0..31 (bad_header)\n") == (command != "append")
     expect refused.stderr.contains("no header checks out, so the file isn't a log")
     expect read_file_bytes("notes") == copy notes.bytes
+  })
+}
+
+test "a ruined log is refused, though its record holds a fragment" with scenarios {
+  with_log(bytes => {
+    var writer = Writer.new(format), ruined = List<u8>()
+    _ = writer.append(edit ruined, concat(["abc", bytes[14..28]]))
+    ruined[0] ^= 1
+    write_file("log", ruined)
+    refused = run_command(each("append log", "last log"), input: "four\n")
+    expect refused.exit_code == 1 and refused.stdout == ""
+    expect read_file_bytes("log") == ruined
   })
 }
 
@@ -114,6 +152,7 @@ test "a power cut doesn't join a record to the unfinished one that it replaces"
 test "a read misses no record while an append replaces an unfinished write" with scenarios {
   with_log(bytes => {
     write_file("log", bytes[..42])
-    check_concurrent("read log", "append log", second_input: "four\n{"x".repeat(33_000)}\nsix\n")
+    reading = each("read log", "last log")
+    check_concurrent(reading, "append log", second_input: "four\n{"x".repeat(33_000)}\nsix\n")
   })
 }

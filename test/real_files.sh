@@ -12,6 +12,9 @@ echo "All records read back."
 ./demo append log < lines
 ./demo read log | cmp - lines
 
+echo "They all read backward too."
+./demo last log --count 3000000 | tac | cmp - lines
+
 echo "Adjacent ranges have each record once, though some lie inside the long one."
 start=0
 for end in 1 32768 5000001 20000000 90000000 160000003 $(wc -c < log); do
@@ -25,6 +28,8 @@ yes ruin | head -c 32768 | dd of=log bs=32768 seek=2000 conv=notrunc status=none
 seq 1 2000000 | cmp - found
 test "$(wc -l < errors)" -eq 1
 grep -q 'bad_header' errors
+./demo last log --count 3000000 2> backward_errors | tac | cmp - found
+cmp backward_errors errors
 
 echo "A log that's cut inside the long record resumes after the record before it."
 rm log
@@ -38,7 +43,7 @@ test ! -s errors
 
 echo "A large file that isn't a log is refused, and stays as it was."
 cp lines notes
-for command in append read; do
+for command in append read last; do
   status=0
   echo added | ./demo "$command" notes > found 2> errors || status=$?
   test "$status" -eq 1

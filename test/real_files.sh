@@ -1,5 +1,5 @@
 #!/bin/sh
-# Runs the demo on a real log of 170 MB, with two million short records and one of 128 MiB.
+# Runs the demo on real logs, mostly one of 170 MB with two million short records and one of 128 MiB.
 set -e
 
 work=$(mktemp -d)
@@ -40,6 +40,15 @@ grep -q 'unfinished write' errors
 ./demo read log > found 2> errors
 { seq 1 1000000; echo resumed; } | cmp - found
 test ! -s errors
+
+echo "Removing an unfinished write of 300 MB takes under 32 MB of memory."
+rm log
+{ echo one; head -c 400000000 /dev/zero | tr '\0' x; echo; } | ./demo append log
+truncate -s 300000000 log
+echo two | /usr/bin/time -f %M -o kilobytes ./demo append log 2> errors
+test "$(cat kilobytes)" -lt 31250
+echo 'removing an unfinished write at 14' | cmp - errors
+test "$(./demo read log | tr '\n' ' ')" = 'one two '
 
 echo "A large file that isn't a log is refused, and stays as it was."
 cp lines notes

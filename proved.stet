@@ -16,8 +16,11 @@ pub fn append(edit writer: Writer, edit log: List<u8>, record: [u8]) -> Size {
     and writer.position == log.size
     and can_append_at(format, log, log.size)
 
+  spec shorter = log
+  prove can_append_at(format, shorter, shorter.size)
   offset = writer.append(edit log, record)
-  proof contents.adds_one_record(format, old log, log, offset, record)
+  prove shorter.is_prefix_of(log) and offset <= log.size
+  proof contents.adds_one_record(format, shorter, log, offset, record)
   offset
 }
 
@@ -80,6 +83,11 @@ pub proof fn adjacent_ranges_share_the_records(
   claim if log.size <= end { Reader.for_range(format, 0, end).remaining(log) == records }
   claim every later in 1..records.size { records[later - 1].offset < records[later].offset }
 
+  prove Reader.for_range(format, start, cut).remaining(log)
+    == contents.in_range(records, start, cut)
+  prove Reader.for_range(format, cut, end).remaining(log) == contents.in_range(records, cut, end)
+  prove Reader.for_range(format, start, end).remaining(log)
+    == contents.in_range(records, start, end)
   contents.ranges_add_up(format, log, 0, start, cut, end)
 }
 

@@ -96,7 +96,7 @@ internal spec fn Reader.remaining(self, log: [u8]) -> [Entry] {
   }
 
   later = in_range(scan(@format, log, at), @start, @end)
-  if @phase is :in_record and record_at(@format, log, at, @record, false) is some(bytes) {
+  if @phase is :in_record and record_at(@format, log, at, @checksum.covered, false) is some(bytes) {
     [Entry { offset: @settled, bytes }] + later
   } else {
     later
@@ -135,6 +135,17 @@ spec fn Reader.is_still_reading(self, earlier: Reader) -> Bool {
   every log: List<u8> {
     if earlier.is_reading(log) { @is_reading(log) }
   }
+}
+
+// Whether this reader has the same settings and bytes as `earlier`, and has settled no fewer.
+spec fn Reader.follows(self, earlier: Reader) -> Bool {
+  @format == earlier.format
+    and @start == earlier.start
+    and @end == earlier.end
+    and @input.pushed == earlier.input.pushed
+    and @input.end == earlier.input.end
+    and @input.is_closed == earlier.input.is_closed
+    and @settled >= earlier.settled
 }
 
 // Whether the ending or refusal in `event`, if any, is right for any log that `earlier` was
@@ -262,13 +273,10 @@ pub fn Reader.next(edit self) -> Event {
   if @phase is :in_garbage { @skip_partial_block() }
 
   loop {
-    invariant @stage is not :seeking and @settled >= old @settled
+    invariant @stage is not :seeking and @follows(old self)
     invariant @has_passed_only(old self, none)
     invariant @is_still_reading(old self)
-    invariant if @phase is :in_garbage {
-      @input.offset % @format.block_size == 0 or @input.offset == @input.end
-    }
-
+    invariant @is_at_a_piece()
     decreases @input.end - @input.offset
 
     piece = piece_at(@format, @input.offset, @input.bytes(), @input.is_closed) else {
@@ -276,30 +284,11 @@ pub fn Reader.next(edit self) -> Event {
       return if @input.is_closed { @finish() } else { :needs_bytes(@input.end) }
     }
 
-    proof @passes_piece(piece)
-    proof @can_append_after(piece)
-    match piece {
-      :fragment(header) => {
-        if header.kind.starts_record and @before_record() is some(event) { return event }
-        prove @has_passed_only(old self, none)
-        prove @is_still_reading(old self)
-        if @add_fragment(header) is some(record) { return :record(record) }
-      }
-      :padding(size) => {
-        @input.advance(size)
-        if @phase is :between_records { @settled = @input.offset }
-        prove @is_still_reading(old self)
-      }
-      :zeros(size) => {
-        @input.advance(size)
-        @phase = :in_zeros
-        prove @is_still_reading(old self)
-      }
-      :garbage(size) => {
-        @skip_over(size, :bad_header)
-        @phase = :in_garbage
-        prove @is_still_reading(old self)
-      }
+    if piece is :fragment(header) {
+      if header.kind.starts_record and @before_record() is some(event) { return event }
+      if @add_fragment(header) is some(record) { return :record(record) }
+    } else {
+      @pass_over(piece)
     }
   }
 }
@@ -308,8 +297,8 @@ pub fn Reader.next(edit self) -> Event {
 fn Reader.seek(edit self) -> Event? {
   proved require @stage is :seeking
 
-  claim if result is none { @stage is :anchored }
-  claim @settled >= old @settled
+  claim if result is none { @stage is :anchored and @phase is :between_records }
+  claim @follows(old self)
   claim @is_still_reading(old self)
   claim @has_passed_only(old self, none)
   claim if result is some(:needs_bytes(_)) { @input.bytes().size < @format.block_size }
@@ -322,10 +311,11 @@ fn Reader.seek(edit self) -> Event? {
     invariant @has_passed_only(old self, none)
     invariant @is_still_reading(old self)
     invariant @stage is :seeking and @phase is :between_records
-    invariant old @settled <= @settled and @settled == @input.offset
+    invariant @follows(old self)
     decreases @input.end - @input.offset
 
     piece = piece_at(@format, @input.offset, @input.bytes(), @input.is_closed) else {
+      proof @has_no_piece()
       if not @input.is_closed { return :needs_bytes(@input.end) }
       @note_unreadable(@input.bytes().size)
       @input.advance(@input.bytes().size)
@@ -339,6 +329,7 @@ fn Reader.seek(edit self) -> Event? {
       return none
     }
 
+    proof @seeks_past(piece)
     proof @can_append_after(piece)
     if piece is :zeros(size) | :garbage(size) { @note_unreadable(size) }
     @input.advance(piece.size())
@@ -363,7 +354,7 @@ fn Reader.skip_partial_block(edit self) {
 
   claim @is_still_reading(old self)
   claim @has_passed_only(old self, none) and @phase is :in_garbage
-  claim @input.offset % @format.block_size == 0 or @input.offset == @input.end
+  claim @is_at_a_piece() and @stage is not :seeking and @follows(old self)
 
   size = min(@format.next_boundary(@input.offset) - @input.offset, @input.bytes().size)
   if size > 0 {
@@ -372,9 +363,46 @@ fn Reader.skip_partial_block(edit self) {
   }
 }
 
+// Uses up the padding, zeros or garbage at the next byte.
+fn Reader.pass_over(edit self, piece: Piece) {
+  proved require piece is not :fragment(_) and @stage is not :seeking and @is_at_a_piece()
+  proved require is_piece_at(@format, @input.offset, @input.bytes(), @input.is_closed, piece)
+
+  claim @input.offset > old @input.offset and @is_at_a_piece()
+  claim @stage is not :seeking and @follows(old self)
+  claim @has_passed_only(old self, none)
+  claim @is_still_reading(old self)
+
+  proof @passes_piece(piece)
+  proof @can_append_after(piece)
+  if piece is :garbage(size) {
+    @skip_over(size, :bad_header)
+    @phase = :in_garbage
+  } else if piece is :zeros(size) {
+    @input.advance(size)
+    @phase = :in_zeros
+  } else {
+    @input.advance(piece.size())
+    if @phase is :between_records { @settled = @input.offset }
+  }
+}
+
 // Returns what has to be reported before a record that starts at the next byte, if anything. The
 // reader's next call then comes back to the same fragment.
 fn Reader.before_record(edit self) -> Event? {
+  proved require @stage is not :seeking and @is_at_a_piece() and @is_at_a_record()
+
+  claim @stage is not :seeking and @follows(old self) and @is_at_a_piece()
+  claim identical(@input, old @input)
+  claim if result is some(event) {
+    event is :skipped(_) or (event is :end_of_range and @has_none_left(false))
+  } else {
+    @settled == @input.offset and @settled < @end
+  }
+
+  claim @has_passed_only(old self, none)
+  claim @is_still_reading(old self)
+
   if @settled < @input.offset { @skip_over(0, :missing_end) }
   if @skip.take() is some(skip) { return :skipped(skip) }
   if @input.offset >= @end { :end_of_range } else { none }
@@ -397,10 +425,11 @@ fn Reader.add_fragment(edit self, header: Header) -> Record? {
 
   claim if result is some(record) { @may_deliver(record) and record.offset == old @settled }
   claim @input.offset == old @input.offset + header.fragment_size()
-  claim @stage is not :seeking and @settled >= old @settled
+  claim @stage is not :seeking and @follows(old self)
   claim @is_still_reading(old self)
   claim @has_passed_only(old self, result) and @phase is :between_records | :in_record
 
+  proof @passes_fragment(header)
   proof @can_append_after(:fragment(header))
   proof @recognizes(header)
   size = header.fragment_size()
@@ -466,13 +495,13 @@ fn Reader.finish(edit self) -> Event {
   proved require @input.is_closed and @stage is not :seeking
   proved require is_piece_at(@format, @input.offset, @input.bytes(), true, none)
   proved require @has_none_left(false)
-  proved require if @phase is :in_garbage {
-    @input.offset % @format.block_size == 0 or @input.offset == @input.end
-  }
+  proved require @is_at_a_piece()
 
   claim result is not :record(_) | :needs_bytes(_) and @has_none_left(false)
+  claim @follows(old self) and if result is :end_of_log(ending) { ending.resume_at >= @settled }
   claim @is_still_reading(old self) and @ends_safely(old self, result)
 
+  proof @can_end_here()
   if @phase is :in_zeros and not is_all_zeros(@input.bytes()) { @skip_over(0, :bad_header) }
 
   // If a header's worth of bytes is left, it's a good one whose payload is torn. If nothing is

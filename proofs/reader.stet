@@ -2,6 +2,24 @@
 
 part of reader
 
+// Whether a piece may be looked for at the next byte. It can't be partway through a block's
+// garbage.
+spec fn Reader.is_at_a_piece(self) -> Bool {
+  @phase is not :in_garbage
+    or @input.offset % @format.block_size == 0
+    or @input.offset == @input.end
+}
+
+// Whether the next bytes are a fragment that starts a record.
+spec fn Reader.is_at_a_record(self) -> Bool {
+  bytes = @input.bytes()
+  bytes.size >= 11
+    and contents.room_at(@format, @input.offset) > 11
+    and contents.parse_header(@format, @input.offset, bytes[..11]) is some(found)
+    and found.is_first
+    and found.size() <= bytes.size
+}
+
 // What a reader's state says about the log that it's reading.
 spec fn Reader.is_in_step(self, log: [u8]) -> Bool {
   at = @input.offset
@@ -90,11 +108,24 @@ proof fn Reader.can_append_after(self, piece: Piece) {
 // Bytes that end before a whole piece does can't complete a record.
 proof fn Reader.has_no_piece(self) {
   require is_piece_at(@format, @input.offset, @input.bytes(), @input.is_closed, none)
-  require if @phase is :in_garbage {
-    @input.offset % @format.block_size == 0 or @input.offset == @input.end
-  }
+  require @is_at_a_piece()
 
   claim @has_none_left(not @input.is_closed)
+}
+
+// What's left of a log that has no whole piece is an unfinished write. So is all that isn't
+// settled, unless that ends in zeros which something follows.
+proof fn Reader.can_end_here(self) {
+  spec at = @input.offset
+
+  require is_piece_at(@format, at, @input.bytes(), true, none) and @input.is_closed
+
+  claim every log: List<u8> {
+    if @is_reading(log) {
+      contents.is_unfinished(@format, log, at)
+        and contents.are_zeros_from(log, at) == (every byte in @input.bytes() { byte == 0 })
+    }
+  }
 }
 
 // A scan of the whole log finds the same piece. Unless that's a fragment, no record is in it.
@@ -114,5 +145,47 @@ proof fn Reader.passes_piece(self, piece: Piece) {
             == scan(@format, log, contents.boundary_from(@format, at + piece.size()))
       }
     }
+  }
+}
+
+// The records from a fragment on are the one that it starts, if that checks out, and the later
+// ones.
+proof fn Reader.passes_fragment(self, header: Header) {
+  spec at = @input.offset
+  spec end = at + header.fragment_size()
+
+  require is_piece_at(@format, at, @input.bytes(), @input.is_closed, :fragment(header))
+
+  claim every log: List<u8> {
+    if @input.is_from(log) {
+      later = in_range(scan(@format, log, end), @start, @end)
+      contents.fragment_at(@format, log, at) == header.fragment()
+        and log[at + 11..end] == @input.bytes()[11..end - at]
+        and in_range(scan(@format, log, at), @start, @end)
+          == if @start <= at < @end and record_at(@format, log, at, [], true) is some(bytes) {
+            [Entry { offset: at, bytes }] + later
+          } else {
+            later
+          }
+    }
+  } by {
+    @passes_piece(:fragment(header))
+  }
+}
+
+// A piece that starts no record of the reader's range can be passed without losing one.
+proof fn Reader.seeks_past(self, piece: Piece) {
+  spec at = @input.offset
+
+  require is_piece_at(@format, at, @input.bytes(), @input.is_closed, piece)
+  require not (piece is :fragment(header) and header.kind.starts_record and at >= @start)
+
+  claim every log: List<u8> {
+    if @input.is_from(log) {
+      in_range(scan(@format, log, at), @start, @end)
+        == in_range(scan(@format, log, at + piece.size()), @start, @end)
+    }
+  } by {
+    @passes_piece(piece)
   }
 }

@@ -1,7 +1,7 @@
 // Says, for the proofs, which records any bytes hold, by a plain scan of the whole log at once. It
 // calls none of the writer's or reader's code.
 
-part proofs/contents, proofs/appending
+part proofs/contents, proofs/appending, proofs/ending
 
 import ./events { Ending }
 import ./format { Format }
@@ -81,6 +81,47 @@ pub spec fn finds_header(format: Format, log: [u8], at: Int) -> Bool {
 
   parse_header(format, at, log[at..at + 11]) is not none
     or finds_header(format, log, at + room_at(format, at))
+}
+
+// Whether `ending` is that of `log`. No log has two, and an unrecognized file has none.
+pub spec fn is_the_ending(format: Format, log: [u8], ending: Ending) -> Bool {
+  ending.resume_at == resume_place(format, log, 0)
+    and is_safe_ending(format, log, ending)
+    and not is_unrecognized(format, log)
+}
+
+// The first place that a scan from `at` gets to where a torn record starts, or where the log ends.
+pub spec fn resume_place(format: Format, log: [u8], at: Int) -> Int {
+  opaque
+
+  decreases log.size - at
+
+  room = room_at(format, at)
+  if at >= log.size { return at }
+  if room <= 11 { return resume_place(format, log, min(at + room, log.size)) }
+  if is_torn(format, log, at, [], true) { return at }
+  resume_place(format, log, next_place(format, log, at))
+}
+
+// Whether the bytes from `at` on are unfinished, and their fragments are one record's and check
+// out. `before` and `is_first` are as for `record_at`.
+pub spec fn is_torn(format: Format, log: [u8], at: Int, before: [u8], is_first: Bool) -> Bool {
+  opaque
+
+  decreases log.size - at
+
+  if at < 0 { return false }
+  if at + 11 > log.size or are_zeros_from(log, at) { return true }
+
+  fragment = parse_header(format, at, log[at..at + 11]) else return false
+  end = at + fragment.size()
+  if end > log.size { return true }
+
+  bytes = before + log[at + 11..end]
+  fragment.is_first == is_first
+    and not fragment.is_last
+    and fragment.checksum == checksum_of(bytes)
+    and is_torn(format, log, end, bytes, false)
 }
 
 // Whether `ending` cuts off only an unfinished write, and gives a place where appending is safe.

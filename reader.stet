@@ -4,7 +4,8 @@ part proofs/reader
 
 import ./checksum { RecordChecksum }
 import ./contents {
-  Entry, can_append_at, finds_header, in_range, intact_records, is_unrecognized, scan, record_at,
+  Entry, are_zeros_from, can_append_at, finds_header, in_range, intact_records, is_torn,
+  is_unrecognized, record_at, resume_place, scan,
 }
 import ./events { Cause, Ending, Event, Record, Skip }
 import ./format { Format }
@@ -106,7 +107,7 @@ internal spec fn Reader.remaining(self, log: [u8]) -> [Entry] {
 // A new reader is reading any log. It goes on reading one for as long as it's given that log's
 // bytes, and isn't closed before their end.
 internal spec fn Reader.is_reading(self, log: [u8]) -> Bool {
-  @input.is_from(log) and @is_in_step(log)
+  @input.is_from(log) and @is_in_step(log) and @foresees_ending(log)
 }
 
 // Whether going from `earlier` to this state passed no intact record but `delivered`, in any log
@@ -154,8 +155,7 @@ spec fn Reader.ends_safely(self, earlier: Reader, event: Event) -> Bool {
   every log: List<u8> {
     if earlier.is_reading(log) {
       match event {
-        :end_of_log(ending) =>
-          contents.is_safe_ending(@format, log, ending) and not is_unrecognized(@format, log)
+        :end_of_log(ending) => contents.is_the_ending(@format, log, ending)
         :unrecognized => is_unrecognized(@format, log)
         else => true
       }
@@ -325,6 +325,7 @@ fn Reader.seek(edit self) -> Event? {
 
     if piece is :fragment(header) and header.kind.starts_record and @input.offset >= @start {
       proof @recognizes(header)
+      proof @resumes_past_fragment(header)
       @stage = :anchored
       return none
     }
@@ -374,6 +375,7 @@ fn Reader.pass_over(edit self, piece: Piece) {
   claim @is_still_reading(old self)
 
   proof @passes_piece(piece)
+  proof @resumes_past(piece)
   proof @can_append_after(piece)
   if piece is :garbage(size) {
     @skip_over(size, :bad_header)
@@ -403,6 +405,7 @@ fn Reader.before_record(edit self) -> Event? {
   claim @has_passed_only(old self, none)
   claim @is_still_reading(old self)
 
+  proof @ends_torn_record()
   if @settled < @input.offset { @skip_over(0, :missing_end) }
   if @skip.take() is some(skip) { return :skipped(skip) }
   if @input.offset >= @end { :end_of_range } else { none }
@@ -430,6 +433,7 @@ fn Reader.add_fragment(edit self, header: Header) -> Record? {
   claim @has_passed_only(old self, result) and @phase is :between_records | :in_record
 
   proof @passes_fragment(header)
+  proof @resumes_past_fragment(header)
   proof @can_append_after(:fragment(header))
   proof @recognizes(header)
   size = header.fragment_size()
@@ -502,6 +506,7 @@ fn Reader.finish(edit self) -> Event {
   claim @is_still_reading(old self) and @ends_safely(old self, result)
 
   proof @can_end_here()
+  proof @resumes_here()
   if @phase is :in_zeros and not is_all_zeros(@input.bytes()) { @skip_over(0, :bad_header) }
 
   // If a header's worth of bytes is left, it's a good one whose payload is torn. If nothing is

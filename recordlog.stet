@@ -7,7 +7,7 @@ must only panic explicitly
 
 part from_end
 
-import ./contents { Entry, intact_records, is_safe_ending, is_unrecognized }
+import ./contents { Entry, intact_records, is_the_ending, is_unrecognized }
 import ./events
 import ./format as formats
 import ./piece { piece_at }
@@ -55,10 +55,10 @@ pub fn drain<E>(
     }
   }
 
-  // Resuming at the ending that it returns loses no record (see proved.stet).
+  // Its ending is the log's own, and resuming there loses no record (see proved.stet).
   claim every log: List<u8> {
     if succeeds and result is some(ending) and (old reader).is_reading(log) and has_only_read(log) {
-      is_safe_ending(reader.format, log, ending) and not is_unrecognized(reader.format, log)
+      is_the_ending(reader.format, log, ending)
     }
   }
 
@@ -111,7 +111,7 @@ pub fn recover<E>(
 
   claim every log: List<u8> {
     if succeeds and has_only_read(log) {
-      deliver.calls.size == intact_records(format, log).size and is_safe_ending(format, log, result)
+      deliver.calls.size == intact_records(format, log).size and is_the_ending(format, log, result)
     }
   }
 

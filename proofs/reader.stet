@@ -38,9 +38,24 @@ spec fn Reader.is_in_step(self, log: [u8]) -> Bool {
       :between_records => @settled == at and (at >= log.size or can_append_at(@format, log, at))
       :in_record =>
         is_at_boundary and (is_unfinished or not contents.is_unfinished(@format, log, at))
-      :in_zeros => is_at_boundary and (is_unfinished or not contents.are_zeros_from(log, at))
+      :in_zeros => is_at_boundary and (is_unfinished or not are_zeros_from(log, at))
       :in_garbage => @settled == at and (is_at_boundary or @stage is :unanchored)
     }
+}
+
+// Whether a reader that may give an ending is on its way to the log's own.
+spec fn Reader.foresees_ending(self, log: [u8]) -> Bool {
+  at = @input.offset
+  place = match @phase {
+    :in_record if is_torn(@format, log, at, @checksum.covered, false) => @settled
+    :in_zeros if are_zeros_from(log, at) => @settled
+    :in_garbage => resume_place(@format, log, contents.boundary_from(@format, at))
+    else => resume_place(@format, log, at)
+  }
+
+  @stage is :seeking | :unanchored
+    or place == resume_place(@format, log, 0)
+    or is_unrecognized(@format, log)
 }
 
 // Whether the bytes that were used are blocks with no header, and are settled unless they're zeros.
@@ -54,7 +69,7 @@ spec fn Reader.has_found_no_header(self, log: [u8]) -> Bool {
     and if @settled == 0 {
       every earlier in 0..at { log[earlier] == 0 }
     } else {
-      log.size >= 11 and not contents.are_zeros_from(log, 0)
+      log.size >= 11 and not are_zeros_from(log, 0)
     }
 }
 
@@ -99,8 +114,8 @@ proof fn Reader.can_append_after(self, piece: Piece) {
   }
 
   claim every log: List<u8> {
-    if @is_reading(log) and piece is :zeros(size) and contents.are_zeros_from(log, at + size) {
-      contents.are_zeros_from(log, at) and contents.is_unfinished(@format, log, at)
+    if @is_reading(log) and piece is :zeros(size) and are_zeros_from(log, at + size) {
+      are_zeros_from(log, at) and contents.is_unfinished(@format, log, at)
     }
   }
 }
@@ -123,7 +138,7 @@ proof fn Reader.can_end_here(self) {
   claim every log: List<u8> {
     if @is_reading(log) {
       contents.is_unfinished(@format, log, at)
-        and contents.are_zeros_from(log, at) == (every byte in @input.bytes() { byte == 0 })
+        and are_zeros_from(log, at) == (every byte in @input.bytes() { byte == 0 })
     }
   }
 }
@@ -187,5 +202,113 @@ proof fn Reader.seeks_past(self, piece: Piece) {
     }
   } by {
     @passes_piece(piece)
+  }
+}
+
+// What padding, zeros or garbage do to the place where the log ends.
+proof fn Reader.resumes_past(self, piece: Piece) {
+  spec at = @input.offset
+  spec end = at + piece.size()
+
+  require is_piece_at(@format, at, @input.bytes(), @input.is_closed, piece)
+
+  claim every log: List<u8> {
+    if @input.is_from(log) and piece is :padding(_) {
+      resume_place(@format, log, at) == resume_place(@format, log, end)
+    }
+  } by {
+    unfold resume_place(@format, log, at)
+    unfold resume_place(@format, log, end)
+  }
+
+  claim every log: List<u8> {
+    if @input.is_from(log) and piece is :zeros(_) | :garbage(_) {
+      is_blank = piece is :zeros(_) and are_zeros_from(log, end)
+      next = if piece is :zeros(_) { end } else { contents.boundary_from(@format, end) }
+      are_zeros_from(log, at) == is_blank
+        and is_torn(@format, log, at, @checksum.covered, false) == is_blank
+        and resume_place(@format, log, at)
+          == if is_blank { at } else { resume_place(@format, log, next) }
+    }
+  } by {
+    unfold resume_place(@format, log, at)
+    unfold is_torn(@format, log, at, [], true)
+    unfold is_torn(@format, log, at, @checksum.covered, false)
+  }
+}
+
+// A fragment starts or continues a torn record only if it checks out, and the rest is torn too.
+proof fn Reader.resumes_past_fragment(self, header: Header) {
+  spec at = @input.offset
+  spec end = at + header.fragment_size()
+
+  require is_piece_at(@format, at, @input.bytes(), @input.is_closed, :fragment(header))
+  require if @phase is :in_garbage { at % @format.block_size == 0 }
+
+  claim every log: List<u8> {
+    if @input.is_from(log) {
+      is_first = header.kind.starts_record
+      bytes = (if is_first { [] } else { @checksum.covered }) + @input.bytes()[11..end - at]
+      goes_on = not header.kind.ends_record
+        and header.record_checksum == layout.checksum_of(bytes)
+        and is_torn(@format, log, end, bytes, false)
+      not are_zeros_from(log, at)
+        and is_torn(@format, log, at, @checksum.covered, false) == (goes_on and not is_first)
+        and resume_place(@format, log, at)
+          == if goes_on and is_first { at } else { resume_place(@format, log, end) }
+    }
+  } by {
+    @passes_fragment(header)
+    contents.fragment_is_not_zeros(@format, log, at, at)
+    unfold resume_place(@format, log, at)
+    unfold is_torn(@format, log, at, [], true)
+    unfold is_torn(@format, log, at, @checksum.covered, false)
+  }
+
+  claim every log: List<u8> {
+    if @is_reading(log) and header.kind.starts_record {
+      resume_place(@format, log, 0) == resume_place(@format, log, at)
+    }
+  } by {
+    @passes_fragment(header)
+    @can_append_after(:fragment(header))
+    contents.ending_follows_anchor(@format, log, at)
+  }
+}
+
+// What comes before the start of a record isn't the log's unfinished write.
+proof fn Reader.ends_torn_record(self) {
+  spec at = @input.offset
+
+  require @is_at_a_record()
+
+  claim every log: List<u8> {
+    if @input.is_from(log) {
+      not are_zeros_from(log, at) and not is_torn(@format, log, at, @checksum.covered, false)
+    }
+  } by {
+    contents.fragment_is_not_zeros(@format, log, at, at)
+    unfold is_torn(@format, log, at, @checksum.covered, false)
+  }
+}
+
+// Bytes that end before a whole piece does are torn.
+proof fn Reader.resumes_here(self) {
+  spec at = @input.offset
+  spec boundary = contents.boundary_from(@format, at)
+
+  require is_piece_at(@format, at, @input.bytes(), true, none) and @input.is_closed
+
+  claim every log: List<u8> {
+    if @input.is_from(log) {
+      is_torn(@format, log, at, @checksum.covered, false)
+        and resume_place(@format, log, at) == at
+        and (boundary < log.size or resume_place(@format, log, boundary) == boundary)
+    }
+  } by {
+    unfold resume_place(@format, log, at)
+    unfold resume_place(@format, log, boundary)
+    unfold is_torn(@format, log, at, [], true)
+    unfold is_torn(@format, log, at, @checksum.covered, false)
   }
 }

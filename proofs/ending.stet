@@ -1,0 +1,74 @@
+// Lemmas about where a log ends.
+
+part of contents
+
+// A header's last byte is never 0.
+pub proof fn fragment_is_not_zeros(format: Format, log: [u8], from: Int, at: Int) {
+  require from <= at and fragment_at(format, log, at) is not none
+
+  claim not are_zeros_from(log, from)
+
+  prove log[at + 10] != 0 by { unfold parse_header(format, at, log[at..at + 11]) }
+}
+
+// Whether a scan gets to a fragment at `at` that starts or ends a record.
+pub spec fn is_anchor(format: Format, log: [u8], at: Int) -> Bool {
+  can_append_at(format, log, at)
+    and fragment_at(format, log, at) is some(found)
+    and (found.is_first or found.is_last)
+}
+
+// Whether a scan from `from` gets to `at`, given that one from the start of its block does.
+spec fn comes_to(format: Format, log: [u8], from: Int, at: Int) -> Bool {
+  0 <= from <= at and (from < block_start(format, at) or leads_to(format, log, from, at))
+}
+
+// No torn record goes on through an anchor, so the bytes before one don't affect the ending.
+pub proof fn ending_follows_anchor(format: Format, log: [u8], at: Int) {
+  require is_anchor(format, log, at)
+
+  claim resume_place(format, log, 0) == resume_place(format, log, at)
+
+  resumes_alike(format, log, 0, at)
+}
+
+proof fn resumes_alike(format: Format, log: [u8], from: Int, at: Int) {
+  require is_anchor(format, log, at) and comes_to(format, log, from, at)
+  decreases at - from
+
+  claim resume_place(format, log, from) == resume_place(format, log, at)
+
+  if from < at {
+    steps_toward(format, log, from, at)
+    is_not_torn(format, log, from, at, [], true)
+    resumes_alike(format, log, next_place(format, log, from), at)
+    unfold resume_place(format, log, from)
+  }
+}
+
+proof fn steps_toward(format: Format, log: [u8], from: Int, at: Int) {
+  require is_anchor(format, log, at) and comes_to(format, log, from, at) and from < at
+
+  claim comes_to(format, log, next_place(format, log, from), at)
+  claim if parse_header(format, from, log[from..from + 11]) is some(found) {
+    from + found.size() == next_place(format, log, from)
+  }
+}
+
+proof fn is_not_torn(format: Format, log: [u8], from: Int, at: Int, before: [u8], is_first: Bool) {
+  require is_anchor(format, log, at) and comes_to(format, log, from, at)
+  require from < at or not is_first
+  decreases at - from
+
+  claim not is_torn(format, log, from, before, is_first)
+
+  fragment_is_not_zeros(format, log, from, at)
+  unfold is_torn(format, log, from, before, is_first)
+  if from < at {
+    steps_toward(format, log, from, at)
+    if parse_header(format, from, log[from..from + 11]) is some(found) {
+      end = from + found.size()
+      is_not_torn(format, log, end, at, before + log[from + 11..end], false)
+    }
+  }
+}

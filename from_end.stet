@@ -12,8 +12,25 @@ pub fn find_ending<E>(
   size: Size,
   read_at: fn(Size, edit [u8]) -> Int fails E,
 ) -> Ending fails E | Unrecognized | FileTooShort {
+  // These are what `recover` claims, and no log has two endings.
+  claim every log: List<u8> {
+    if succeeds and is_read_from(log, size) { is_the_ending(format, log, result) }
+  }
+
+  claim every log: List<u8> {
+    if fails Unrecognized and is_read_from(log, size) { is_unrecognized(format, log) }
+  }
+
+  claim before fetch(offset, into, _) { 0 < into.size <= size - offset }
+  claim fails FileTooShort == fetch returned 0
+
   var chunk = List.filled(chunk_size, u8(0)), end = size, found: Size? = none
   while end > 0 and found is none {
+    invariant end == size or (end < size and end % chunk_size == 0)
+    invariant every log: List<u8> {
+      if is_read_from(log, size) and found is some(at) { contents.is_settled_at(format, log, at) }
+    }
+
     start = start_of_chunk(end - 1)
     fill(start, edit chunk[..end - start], read_at)
     found = last_record_end(format, start, chunk[..end - start])
@@ -23,6 +40,11 @@ pub fn find_ending<E>(
   // What follows may be a long unfinished write, which is only one if all of its checksums match.
   var reader = Reader.for_ending(format, found else 0)
   loop {
+    invariant reader.format == format
+    invariant every log: List<u8> {
+      if is_read_from(log, size) { reader.is_reading(log) }
+    }
+
     match next_event(edit reader, size, edit chunk, read_at) {
       :skipped(_) => {}
       :end_of_log(ending) => return ending
@@ -69,7 +91,7 @@ fn read_range<E>(
   edit chunk: [u8],
   read_at: fn(Size, edit [u8]) -> Int fails E,
 ) -> (List<Event>, Bool) fails E | FileTooShort {
-  require start <= end
+  require start <= end and chunk.size > 0
 
   var reader = Reader.for_range(format, start, end), found = List<Event>()
   loop {
@@ -87,8 +109,23 @@ fn start_of_chunk(offset: Size) -> Size { offset - offset % chunk_size }
 // Returns the end of the last fragment that ends a record, intact or not. `blocks` were found at
 // `offset`, and only the log's end can have cut the last one short.
 fn last_record_end(format: Format, offset: Size, blocks: [u8]) -> Size? {
+  claim every log: List<u8> {
+    if are_blocks_of(format, log, offset, blocks) and result is some(end) {
+      contents.is_settled_at(format, log, end)
+    }
+  }
+
   var at = offset, found: Size? = none
   while piece_at(format, at, blocks[at - offset..], true) is some(piece) {
+    invariant offset <= at <= offset + blocks.size
+    invariant every log: List<u8> {
+      if are_blocks_of(format, log, offset, blocks) {
+        (at == offset + blocks.size or contents.can_append_at(format, log, at))
+          and if found is some(end) { contents.is_settled_at(format, log, end) }
+      }
+    }
+
+    proof passes_piece(format, offset, blocks, at, piece)
     at = formats.offset_after(at, piece.size())
     if piece is :fragment(header) and header.kind.ends_record { found = at }
   }
@@ -103,7 +140,27 @@ fn next_event<E>(
   edit chunk: [u8],
   read_at: fn(Size, edit [u8]) -> Int fails E,
 ) -> Event fails E | FileTooShort {
+  require chunk.size > 0
+
+  claim reader.format == (old reader).format
+  claim every log: List<u8> {
+    if succeeds and is_read_from(log, size) and (old reader).is_reading(log) {
+      reader.is_reading(log) and match result {
+        :end_of_log(ending) => is_the_ending(reader.format, log, ending)
+        :unrecognized => is_unrecognized(reader.format, log)
+        else => true
+      }
+    }
+  }
+
+  claim before fetch(offset, into, _) { 0 < into.size <= size - offset }
+  claim fails FileTooShort == fetch returned 0
+
   loop {
+    invariant every log: List<u8> {
+      if is_read_from(log, size) and (old reader).is_reading(log) { reader.is_reading(log) }
+    }
+
     event = reader.next()
     :needs_bytes(offset) = event else return event
     wanted = (size - offset).clamp(0, chunk.size)
@@ -115,8 +172,20 @@ fn next_event<E>(
 // Reads all of `into` from `offset`, however few bytes each read gives.
 fn fill<E>(offset: Size, edit into: [u8], read_at: fn(Size, edit [u8]) -> Int fails E)
     fails E | FileTooShort {
+  claim every log: List<u8> {
+    if succeeds and has_only_read(log) and into.size > 0 { appears_at(log, into, offset) }
+  }
+
+  claim before fetch(at, rest, _) { rest.size > 0 and at + rest.size == offset + old into.size }
+  claim fails FileTooShort == fetch returned 0
+
   var filled = 0
   while filled < into.size {
+    invariant 0 <= filled <= into.size
+    invariant every log: List<u8> {
+      if has_only_read(log) and filled > 0 { appears_at(log, into[..filled], offset) }
+    }
+
     at = formats.offset_after(offset, filled)
     size = fetch(at, edit into[filled..], read_at)
     if size == 0 { fail FileTooShort { offset: at } }
@@ -124,3 +193,6 @@ fn fill<E>(offset: Size, edit into: [u8], read_at: fn(Size, edit [u8]) -> Int fa
     filled += size
   }
 }
+
+// Whether `log` has the size that was given, and the bytes that have been read.
+spec fn is_read_from(log: [u8], size: Int) -> Bool { log.size == size and has_only_read(log) }

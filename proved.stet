@@ -1,7 +1,7 @@
 // Proves the rules that take more than one function's claims to state. Nothing imports this file.
 
 import ./contents { Entry, can_append_at, intact_records, record_end }
-import ./recordlog { Ending, Format, Reader, Record, Skip, Unrecognized, Writer }
+import ./recordlog { Ending, FileTooShort, Format, Reader, Record, Skip, Unrecognized, Writer }
 
 // Appending adds its record to those that can be read, and changes no other. It's then safe again.
 pub fn append(edit writer: Writer, edit log: List<u8>, record: [u8]) -> Size {
@@ -169,4 +169,11 @@ pub fn recover_for_any_caller(format: Format) -> Ending fails Failure | Unrecogn
     record => Caller.on_record(record),
     skip => Caller.on_skip(skip),
   )
+}
+
+pub fn find_ending_for_any_caller(format: Format, size: Size) -> Ending
+    fails Failure | Unrecognized | FileTooShort {
+  claim fails Failure == not no_callback_failed()
+
+  recordlog.find_ending(format, size, (offset, edit into) => Caller.read_at(offset, edit into))
 }

@@ -206,6 +206,11 @@ pub fn Reader.for_range(format: Format, start: Size, end: Size = Size.largest())
 // Works out how the log ends, in memory that doesn't grow with its records. `offset` is 0, or the
 // end of a fragment that ends a record, where nothing earlier is left unsettled.
 internal fn Reader.for_ending(format: Format, offset: Size) -> Reader {
+  claim result.format == format
+  claim every log: List<u8> {
+    if offset == 0 or contents.is_settled_at(format, log, offset) { result.is_reading(log) }
+  }
+
   stage: Stage = if offset == 0 { :doubting } else { :anchored }
   Reader { format, input: Input.new(offset), keeps_records: false, stage, settled: offset }
 }

@@ -5,12 +5,12 @@ pub module
 
 must only panic explicitly
 
-part from_end
+part from_end, proofs/from_end
 
 import ./contents { Entry, intact_records, is_the_ending, is_unrecognized }
 import ./events
 import ./format as formats
-import ./piece { piece_at }
+import ./piece { Piece, is_piece_at, piece_at }
 import ./reader as readers
 import ./writer as writers
 

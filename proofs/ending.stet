@@ -32,6 +32,28 @@ pub proof fn ending_follows_anchor(format: Format, log: [u8], at: Int) {
   resumes_alike(format, log, 0, at)
 }
 
+// Whether a log is recognized, and the bytes from `at` on are all that decide how it ends.
+pub spec fn is_settled_at(format: Format, log: [u8], at: Int) -> Bool {
+  at <= log.size
+    and can_append_at(format, log, at)
+    and finds_header(format, log, 0)
+    and resume_place(format, log, at) == resume_place(format, log, 0)
+}
+
+pub proof fn last_fragment_settles(format: Format, log: [u8], at: Int, end: Int) {
+  require can_append_at(format, log, at)
+  require fragment_at(format, log, at) is some(found) and found.is_last and end == at + found.size()
+
+  claim is_settled_at(format, log, end)
+
+  can_append_after(format, log, at, end)
+  header_is_found(format, log, 0, at)
+  ending_follows_anchor(format, log, at)
+  fragment_is_not_zeros(format, log, at, at)
+  unfold is_torn(format, log, at, [], true)
+  unfold resume_place(format, log, at)
+}
+
 proof fn resumes_alike(format: Format, log: [u8], from: Int, at: Int) {
   require is_anchor(format, log, at) and comes_to(format, log, from, at)
   decreases at - from

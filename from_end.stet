@@ -66,13 +66,58 @@ pub fn read_backward<E>(
   on_skip: fn(Skip) fails E,
   before: Size = Size.largest(),
 ) fails E | Unrecognized | FileTooShort {
+  // It passes on the intact records, newest first, and no others. Only a stop leaves any out.
+  claim before offer(record, _) {
+    every log: List<u8> {
+      if is_read_from(log, size) { is_next_newest(record, starting_before(format, log, before)) }
+    }
+  }
+
+  claim every log: List<u8> {
+    if succeeds and not offer returned :stop and is_read_from(log, size) {
+      offer.calls.size == starting_before(format, log, before).size
+    }
+  }
+
+  claim every log: List<u8> {
+    if fails Unrecognized and is_read_from(log, size) { is_unrecognized(format, log) }
+  }
+
+  claim before offer(_, _) { not offer returned :stop }
+  claim before fetch(offset, into, _) {
+    0 < into.size <= size - offset and not offer returned :stop
+  }
+
+  claim fails FileTooShort == fetch returned 0
+
   var chunk = List.filled(chunk_size, u8(0)), end = min(before, size)
+  proof none_start_past_the_end(format, before, size)
   while end > 0 {
+    invariant not offer returned :stop
+    invariant every log: List<u8> {
+      if is_read_from(log, size) {
+        has_left(format, log, before, starting_before(format, log, end))
+      }
+    }
+
     start = start_of_chunk(end - 1)
     (found, is_refused) = read_range(format, size, start, end, edit chunk, read_at)
-    for event in reverse found {
+    proof splits_at(format, start, end)
+    for index, event in reverse found {
+      invariant not offer returned :stop
+      invariant every log: List<u8> {
+        if is_read_from(log, size) {
+          has_left(
+            format,
+            log,
+            before,
+            starting_before(format, log, start) + records_in(found[..index]),
+          )
+        }
+      }
+
       if event is :skipped(skip) { on_skip(skip) }
-      if event is :record(record) and on_record(record) is :stop { return }
+      if event is :record(record) and offer(record, on_record) is :stop { return }
     }
 
     if is_refused { fail Unrecognized {} }
@@ -93,8 +138,27 @@ fn read_range<E>(
 ) -> (List<Event>, Bool) fails E | FileTooShort {
   require start <= end and chunk.size > 0
 
+  claim every log: List<u8> {
+    if succeeds and is_read_from(log, size) {
+      records_in(result.0) == contents.in_range(intact_records(format, log), start, end)
+        and (not result.1 or is_unrecognized(format, log))
+    }
+  }
+
+  claim before fetch(offset, into, _) { 0 < into.size <= size - offset }
+  claim fails FileTooShort == fetch returned 0
+
   var reader = Reader.for_range(format, start, end), found = List<Event>()
   loop {
+    invariant reader.format == format
+    invariant every log: List<u8> {
+      if is_read_from(log, size) {
+        reader.is_reading(log)
+          and records_in(found) + reader.remaining(log)
+            == contents.in_range(intact_records(format, log), start, end)
+      }
+    }
+
     event = next_event(edit reader, size, edit chunk, read_at)
     match event {
       :skipped(Skip { cause: :unreadable_start, .. }) => {}  // An earlier range has these bytes.
@@ -145,11 +209,14 @@ fn next_event<E>(
   claim reader.format == (old reader).format
   claim every log: List<u8> {
     if succeeds and is_read_from(log, size) and (old reader).is_reading(log) {
-      reader.is_reading(log) and match result {
-        :end_of_log(ending) => is_the_ending(reader.format, log, ending)
-        :unrecognized => is_unrecognized(reader.format, log)
-        else => true
-      }
+      reader.is_reading(log)
+        and (old reader).remaining(log) == records_in([result]) + reader.remaining(log)
+        and (result is :record(_) | :skipped(_) or reader.remaining(log) == [])
+        and match result {
+          :end_of_log(ending) => is_the_ending(reader.format, log, ending)
+          :unrecognized => is_unrecognized(reader.format, log)
+          else => true
+        }
     }
   }
 
@@ -158,7 +225,9 @@ fn next_event<E>(
 
   loop {
     invariant every log: List<u8> {
-      if is_read_from(log, size) and (old reader).is_reading(log) { reader.is_reading(log) }
+      if is_read_from(log, size) and (old reader).is_reading(log) {
+        reader.is_reading(log) and reader.remaining(log) == (old reader).remaining(log)
+      }
     }
 
     event = reader.next()
@@ -194,5 +263,20 @@ fn fill<E>(offset: Size, edit into: [u8], read_at: fn(Size, edit [u8]) -> Int fa
   }
 }
 
+// Claims can't name the calls of a callback, so `read_backward`'s `on_record` is only called here.
+fn offer<E>(record: Record, on_record: fn(Record) -> Flow fails E) -> Flow fails E {
+  on_record(record)
+}
+
 // Whether `log` has the size that was given, and the bytes that have been read.
 spec fn is_read_from(log: [u8], size: Int) -> Bool { log.size == size and has_only_read(log) }
+
+spec fn starting_before(format: Format, log: [u8], offset: Int) -> [Entry] {
+  contents.in_range(intact_records(format, log), 0, offset)
+}
+
+// Whether `record` is the last of `records` that hasn't been offered.
+spec fn is_next_newest(record: Record, records: [Entry]) -> Bool {
+  records.get(records.size - 1 - offer.calls.size)
+    == Entry { offset: record.offset, bytes: record.bytes }
+}

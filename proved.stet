@@ -1,7 +1,9 @@
 // Proves the rules that take more than one function's claims to state. Nothing imports this file.
 
 import ./contents { Entry, can_append_at, intact_records, record_end }
-import ./recordlog { Ending, FileTooShort, Format, Reader, Record, Skip, Unrecognized, Writer }
+import ./recordlog {
+  Ending, FileTooShort, Flow, Format, Reader, Record, Skip, Unrecognized, Writer,
+}
 
 // Appending adds its record to those that can be read, and changes no other. It's then safe again.
 pub fn append(edit writer: Writer, edit log: List<u8>, record: [u8]) -> Size {
@@ -140,11 +142,15 @@ pub data Failure {}
 pub port Caller {
   read_at(offset: Size, edit into: [u8]) -> Int fails Failure
   on_record(record: Record) fails Failure
+  on_record_backward(record: Record) -> Flow fails Failure
   on_skip(skip: Skip) fails Failure
 }
 
 spec fn no_callback_failed() -> Bool {
-  Caller.read_at never failed and Caller.on_record never failed and Caller.on_skip never failed
+  Caller.read_at never failed
+    and Caller.on_record never failed
+    and Caller.on_record_backward never failed
+    and Caller.on_skip never failed
 }
 
 pub fn drain_for_any_caller(edit reader: Reader) -> Ending? fails Failure | Unrecognized {
@@ -176,4 +182,22 @@ pub fn find_ending_for_any_caller(format: Format, size: Size) -> Ending
   claim fails Failure == not no_callback_failed()
 
   recordlog.find_ending(format, size, (offset, edit into) => Caller.read_at(offset, edit into))
+}
+
+pub fn read_backward_for_any_caller(format: Format, size: Size, before: Size)
+    fails Failure | Unrecognized | FileTooShort {
+  claim if succeeds {
+    Caller.on_record_backward.calls.size == recordlog.offer.calls.size
+  }
+
+  claim fails Failure == not no_callback_failed()
+
+  recordlog.read_backward(
+    format,
+    size,
+    (offset, edit into) => Caller.read_at(offset, edit into),
+    record => Caller.on_record_backward(record),
+    skip => Caller.on_skip(skip),
+    before,
+  )
 }

@@ -37,3 +37,36 @@ proof fn passes_piece(format: Format, offset: Int, blocks: [u8], at: Int, piece:
     contents.last_fragment_settles(format, log, at, end)
   }
 }
+
+spec fn records_in(events: [Event]) -> [Entry] {
+  events.flat_map(event => match event {
+    :record(record) => [Entry { offset: record.offset, bytes: record.bytes }]
+    else => []
+  })
+}
+
+// Whether `left` is the records that start before `before` and haven't been offered.
+spec fn has_left(format: Format, log: [u8], before: Int, left: [Entry]) -> Bool {
+  all = starting_before(format, log, before)
+  left.is_prefix_of(all) and left.size + offer.calls.size == all.size
+}
+
+proof fn none_start_past_the_end(format: Format, before: Int, size: Int) {
+  claim every log: List<u8> {
+    if log.size == size {
+      starting_before(format, log, min(before, size)) == starting_before(format, log, before)
+    }
+  }
+}
+
+proof fn splits_at(format: Format, start: Int, end: Int) {
+  require 0 <= start <= end
+
+  claim every log: List<u8> {
+    starting_before(format, log, end)
+      == starting_before(format, log, start)
+        + contents.in_range(intact_records(format, log), start, end)
+  } by {
+    contents.ranges_add_up(format, log, 0, 0, start, end)
+  }
+}

@@ -34,17 +34,70 @@ fn main() {
 | `Writer.new(format, position)` | Starts a log, or continues one at `resume_at`. |
 | `writer.append(edit out, record)` | Adds a record's bytes to `out`, and returns its offset in the log. |
 | `recover(format, read_at, on_record, on_skip)` | Reads a whole log, and returns its `Ending { resume_at, unfinished_size }`. It fails with `Unrecognized` if the file isn't this log. |
+| `find_ending(format, size, read_at)` | Gives the same ending or refusal from the end of a log of `size` bytes. It doesn't check earlier records. |
+| `read_backward(format, size, read_at, on_record, on_skip, before)` | Passes on the records newest first, for as long as `on_record` returns `:go_on` and not `:stop`. With `before`, it gives only those that start before that offset. To page back, pass the offset of the last record that you were given. |
 | `Reader.new(format, offset)` | Takes bytes from any offset, and delivers the records from the next block boundary on. |
 | `Reader.for_range(format, start, end)` | Delivers the records that start in a range. It reads from the start of the range's first block, and past `end` as far as the next record. If it can't read some bytes before its first record, it skips them as `unreadable_start`. The reader of an earlier range reports those too, so leave that cause out when you join ranges. |
 | `drain(edit reader, read_at, on_record, on_skip)` | Runs either reader to its end. It returns the `Ending`, or none if this reader can't tell how the log ends. It fails as `recover` does. |
 | `reader.push(offset, bytes)`, `close()`, `next()` | Drive a reader yourself, as for a stream or a growing file. `next` returns `:record`, `:skipped`, `:needs_bytes(offset)`, `:end_of_log`, `:end_of_range` or `:unrecognized`. |
 
+### Opening a log from its end
+This program finds a log's ending and its last checkpoint, replays from there and appends:
+
+```stet
+import io
+import local/recordlog { Format, Reader, Writer }
+
+fn main() {
+  format = Format {}
+  file = io.open_to_write("orders.log")  // This assumes that there's no other writer.
+  size = file.size()
+  ending = recordlog.find_ending(format, size, (at, edit into) => file.read_at(at, edit into))
+
+  var start: Size = 0  // With no checkpoint, the whole log is replayed.
+  recordlog.read_backward(
+    format,
+    size,
+    (at, edit into) => file.read_at(at, edit into),
+    record => {
+      if not record.bytes.starts_with("checkpoint") { return :go_on }
+      start = record.offset
+      :stop
+    },
+    _ => {},  // The replay reports the same skips.
+  )
+
+  // The checkpoint comes first, and then what follows it.
+  var reader = Reader.for_range(format, start)
+  _ = recordlog.drain(
+    edit reader,
+    (at, edit into) => file.read_at(at, edit into),
+    record => Console.print("{record.offset}: {record.bytes.utf8_lossy()}"),
+    skip => Log.line("{skip}"),
+  )
+
+  file.resize(ending.resume_at)
+  file.sync()
+
+  var writer = Writer.new(format, ending.resume_at), bytes = List<u8>()
+  _ = writer.append(edit bytes, "two teas")
+  _ = writer.append(edit bytes, "checkpoint")
+  file.add(bytes)
+  file.sync()
+}
+```
+
+- **Finding the ending doesn't check earlier records,** or even the last one, and reports no damage. To check a log, use `recover`.
+- `find_ending` reads nothing more than 64 KiB before the end of the last intact record. If there's none, it may read everything. Its memory doesn't grow with the log or its records.
+- `read_backward` gives the records and skips of `Reader.for_range(format, 0, before)` in reverse, and refuses a file when that reader would, after the skip. An unfinished write is neither delivered nor skipped. When it gives you a record, it has read nothing more than 64 KiB before that record's start. It holds the records that start in one stretch of 64 KiB, finished or not.
+- Neither reads any byte more than twice, or any from `size` on. If a read before that gives nothing, they fail with `FileTooShort`. Don't cut the file while either is running.
+
 ### A file that isn't this log
-A file is *unrecognized* if it has at least 11 bytes, isn't all zeros, and has no header that checks out where a reader looks for one. That's how any other file looks, or a log with another Format. All of its bytes are skipped, and the reader that would have given the ending refuses it instead, so the example above leaves it as it was. One good header of any kind is enough to recognize a file, even if its payload is torn or damaged. There are two limits:
+A file is *unrecognized* if it has at least 11 bytes, isn't all zeros, and has no header that checks out where a reader looks for one. That's how any other file looks, or a log with another Format. All of its bytes are skipped, and the reader that would have given the ending refuses it instead, so the examples above leave it as it was. One good header of any kind is enough to recognize a file, even if its payload is torn or damaged. There are two limits:
 - **A file of up to 10 bytes, or of zeros alone, is never refused,** since a crash in a log's first write leaves those. It's taken for an unfinished write, and resuming cuts off all of it.
 - **A real log is refused if the first header of each block is ruined,** as when its only block is. A power cut during its first write can do that.
 
-If you're sure of the file and its Format, import `Ending` and `Unrecognized` too, and go on at the next block. The rest of the example then only adds zeros before it appends, and cuts nothing:
+If you're sure of the file and its Format, import `Ending` and `Unrecognized` too, and go on at the next block. The rest of the first example then only adds zeros before it appends, and cuts nothing:
 
 ```stet
   ending = recordlog.recover(
@@ -63,12 +116,14 @@ If you're sure of the file and its Format, import `Ending` and `Unrecognized` to
 - Stop the readers while the writer cuts, and replace each with `Reader.for_range(format, last.offset + 1)`, where `last` is the last record that it delivered.
 
 ## The demo
-demo/main.stet keeps lines of text in a log. Unlike the example above, it locks the file and undoes a failed write. A read and an append wait for each other, so don't pipe one into the other on the same log. If it's refused a file, it says why and exits with 1.
+demo/main.stet keeps lines of text in a log. Unlike the examples above, it locks the file and undoes a failed write. `append` finds the ending from the end, so it lists no skipped ranges. It takes turns with `read` and `last`, so don't pipe either into it on the same log. If it's refused a file, it says why and exits with 1.
 
     stet build demo/main.stet -o tmp/demo
     printf 'one\ntwo\nthree\n' | tmp/demo append tmp/log
     tmp/demo read tmp/log --end 20      # one, two
     tmp/demo read tmp/log --start 20    # three
+    tmp/demo last tmp/log --count 2     # three, two (ten records unless you give a count)
+    tmp/demo last tmp/log --before 28   # two, one
     truncate -s 42 tmp/log              # as if it had crashed
     echo four | tmp/demo append tmp/log # removing an unfinished write at 28
     tmp/demo read tmp/log               # one, two, four
@@ -101,16 +156,21 @@ For every block size, and every log of up to 2^48 bytes, however ruined:
 - **Writing over one block loses only records that touch it.** Cutting a log short loses none that ends before the cut.
 - **Readers of adjacent ranges deliver each intact record exactly once** between them.
 - **Resuming at an `Ending` is safe, after any number of crashes.** The intact records stay the same, and the next one that's appended can be read. All that's cut off is fragments that don't end a record, followed by zeros, a fragment that's cut short, or up to 10 bytes.
+- **`find_ending` and `recover` give the same ending or refusal,** as does any reader that gives one. contents.stet says which that is.
+- **`read_backward` passes on the intact records that start before its offset, newest first, each once, and no others.** If it returns without being told to stop, it has passed on all of them. After a stop, it passes on no record and reads nothing. It refuses only an unrecognized file.
+- **`find_ending` and `read_backward` ask for no byte from `size` on,** and fail with `FileTooShort` just when a read gives nothing. Once a callback has failed, they don't succeed, refuse the file or call it too short.
 - **No reader says to resume an unrecognized file, or refuses any other.** The same goes for `drain` and `recover`. Such a file has no intact record. Filling it with zeros up to the next boundary makes none, and the next one that's appended can be read.
 - `Reader.next` always returns and never panics.
 - A reader asks for bytes only when it has less than a block of them unused. After a push, its buffer has at most twice its unused bytes, plus the new ones.
 
-The demo takes a lock before it reads its file, and only cuts it or adds to it once `recover` has succeeded. It never adds to the file between asking for a cut and a sync that succeeds.
+The demo takes a lock before it reads its file, and only cuts it or adds to it once `find_ending` has succeeded. It never adds to the file between asking for a cut and a sync that succeeds.
+
+The package's claims are also proved in a program that imports it, by `stet prove deps`. test/adding.sh checks that with an empty cache, since an importer gets neither proofs/found/ nor the search of `--thorough`.
 
 Where the proofs stop:
 - They assume that the bytes which a reader was given don't change while it's in use, and that it's only closed, or given an empty read, at the log's end. See "Following a growing file across a crash".
 - "Intact" goes by the checksums. Damage that happens to match them would be delivered.
-- The claims on `drain` and `recover` are about `fetch` and `deliver`, two one-line helpers that call `read_at` and `on_record`. That those pass their arguments on is only tested.
+- The claims on the calls that take callbacks are about `fetch`, `deliver` and `offer`, three one-line helpers that call `read_at` and `on_record`. That those pass their arguments on is only tested.
 - They're about bytes in memory. Storing, syncing and resizing the file are the caller's.
 
 ## What's only tested
@@ -121,8 +181,11 @@ These are tested, mostly on logs that are damaged at random (rules.tests) or cra
 - A torn write is reported as unfinished, and not as damage.
 - Which reader gives the ending or the refusal. Readers of adjacent ranges report, between them, just the skipped ranges and ending that one reader would, apart from `unreadable_start`.
 - Any one reader accounts for each record that was written in its range, as delivered, skipped or unfinished.
-- `drain` and `recover` finish, and a failure that they pass on is the callback's own.
+- `read_backward` gives a forward reader's skips, in their places among the records, and refuses whenever that reader would.
+- How much `find_ending` and `read_backward` read, and how far back, including on logs of 1.1 GB and 400 MB. The demo removes an unfinished write of 300 MB in under 32 MB of memory. The memory of `read_backward` was only measured by hand.
+- The four calls that take callbacks finish, and a failure that they pass on is the callback's own.
 - Both ways of following a growing file across a crash.
+- This page's two programs work.
 - The demo works. It's also tried under simulated kills and power cuts, and on a real file with a record of 128 MiB.
 
 A caller's mistakes are checked at run time, and panic: a range that ends before it starts, a push at the wrong offset or after `close`, a count from `read_at` that's outside its buffer, and a log of more than 2^56 bytes.

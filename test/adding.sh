@@ -1,6 +1,6 @@
 #!/bin/sh
-# Adds the package to a fresh program, as README.md says, and proves it there. An importer gets
-# neither proofs/found/ nor the gate's longer search, so the gate's own proof doesn't show this.
+# Adds the package to a fresh program, proves it there, and runs README.md's examples. An importer
+# gets neither proofs/found/ nor the longer search, so the gate's own proof doesn't show this.
 set -e
 
 package=$PWD
@@ -15,3 +15,31 @@ stet new program tool empty > /dev/null
 cd program
 stet add "$package" local/recordlog
 stet prove deps
+
+# Puts one of README.md's whole programs, counting from 1, in place of the fresh one.
+use_example() {
+  awk -v wanted="$1" '
+    /^```/ { is_copying = 0 }
+    /^import io$/ && ++count == wanted { is_copying = 1 }
+    is_copying
+  ' "$package/README.md" > src/main.stet
+}
+
+sed -i '/^limits /a\  may edit orders.log' package.stet
+use_example 1
+stet run > printed
+test ! -s printed
+
+echo "With no checkpoint, all of the log is replayed."
+use_example 2
+stet run > printed
+echo '0: two teas' | cmp - printed
+
+echo "Otherwise it's replayed from the last intact one."
+stet run > printed
+echo '38: checkpoint' | cmp - printed
+truncate -s -1 orders.log
+stet run > printed
+printf '38: checkpoint\n59: two teas\n' | cmp - printed
+stet run > printed
+echo '97: checkpoint' | cmp - printed

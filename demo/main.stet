@@ -37,7 +37,7 @@ claim before io.Appender.add(_, _) { recordlog.find_ending returned _ }
 
 // A log is only read under a lock, so no other run can cut it meanwhile.
 claim before io.File.read_at(_, _, _) { io.File.lock returned _ or io.open_appender returned _ }
-claim before io.File.size(_) { io.File.lock returned _ or io.open_appender called }
+claim before io.File.size(_) { io.File.lock returned _ }
 
 // No other call reads, changes or unlocks a log.
 claim never uses files except [

@@ -52,7 +52,9 @@ proof fn gives_the_checksum(hash: Xxh64, bytes: [u8]) {
 
   claim u32.wrap(hash.hash_after([])) == layout.checksum_of(bytes)
 
-  // Hashing in chunks gives what hashing at once does, which is what XXH64's definition says.
+  // Hashing in chunks gives what hashing at once does.
   xxh.adds_concatenate64(Xxh64.new(), hash, bytes, [])
+
+  // That's what XXH64's definition says.
   xxh.new_matches_spec64(Xxh64.new(), 0, bytes)
 }

@@ -181,7 +181,6 @@ fn last_record_end(format: Format, offset: Size, blocks: [u8]) -> Size? {
 
   var at = offset, found: Size? = none
   while piece_at(format, at, blocks[at - offset..], true) is some(piece) {
-    invariant offset <= at <= offset + blocks.size
     invariant every log: List<u8> {
       if are_blocks_of(format, log, offset, blocks) {
         (at == offset + blocks.size or contents.can_append_at(format, log, at))

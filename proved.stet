@@ -18,11 +18,8 @@ pub fn append(edit writer: Writer, edit log: List<u8>, record: [u8]) -> Size {
     and writer.position == log.size
     and can_append_at(format, log, log.size)
 
-  spec shorter = log
-  prove can_append_at(format, shorter, shorter.size)
   offset = writer.append(edit log, record)
-  prove shorter.is_prefix_of(log) and offset <= log.size
-  proof contents.adds_one_record(format, shorter, log, offset, record)
+  proof contents.adds_one_record(format, old log, log, offset, record)
   offset
 }
 

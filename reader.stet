@@ -280,7 +280,7 @@ pub fn Reader.next(edit self) -> Event {
   loop {
     invariant @stage is not :seeking and @follows(old self)
     invariant @has_passed_only(old self, none)
-    invariant @is_still_reading(old self)
+    invariant @is_still_reading(old self)  // Each helper claims this, and `finish` relies on it.
     invariant @is_at_a_piece()
     decreases @input.end - @input.offset
 

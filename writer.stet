@@ -34,7 +34,6 @@ pub fn Writer.append(edit self, edit out: List<u8>, record: [u8]) -> Size {
 
   var written = 0, checksum = RecordChecksum.new()
   loop {
-    invariant written <= record.size and can_hold_fragment(@format.room_at(@position))
     invariant out.size == padded.size + @position - start and out[..padded.size] == padded
     invariant start <= @position and (written == 0) == (@position == start)
     invariant checksum.covered == record[..written]

@@ -7,8 +7,6 @@ pub proof fn fragment_is_not_zeros(format: Format, log: [u8], from: Int, at: Int
   require from <= at and fragment_at(format, log, at) is not none
 
   claim not are_zeros_from(log, from)
-
-  prove log[at + 10] != 0 by { unfold parse_header(format, at, log[at..at + 11]) }
 }
 
 // Whether a scan gets to a fragment at `at` that starts or ends a record.
@@ -49,9 +47,7 @@ pub proof fn last_fragment_settles(format: Format, log: [u8], at: Int, end: Int)
   can_append_after(format, log, at, end)
   header_is_found(format, log, 0, at)
   ending_follows_anchor(format, log, at)
-  fragment_is_not_zeros(format, log, at, at)
   unfold is_torn(format, log, at, [], true)
-  unfold resume_place(format, log, at)
 }
 
 proof fn resumes_alike(format: Format, log: [u8], from: Int, at: Int) {
@@ -61,19 +57,8 @@ proof fn resumes_alike(format: Format, log: [u8], from: Int, at: Int) {
   claim resume_place(format, log, from) == resume_place(format, log, at)
 
   if from < at {
-    steps_toward(format, log, from, at)
     is_not_torn(format, log, from, at, [], true)
     resumes_alike(format, log, next_place(format, log, from), at)
-    unfold resume_place(format, log, from)
-  }
-}
-
-proof fn steps_toward(format: Format, log: [u8], from: Int, at: Int) {
-  require is_anchor(format, log, at) and comes_to(format, log, from, at) and from < at
-
-  claim comes_to(format, log, next_place(format, log, from), at)
-  claim if parse_header(format, from, log[from..from + 11]) is some(found) {
-    from + found.size() == next_place(format, log, from)
   }
 }
 
@@ -85,12 +70,8 @@ proof fn is_not_torn(format: Format, log: [u8], from: Int, at: Int, before: [u8]
   claim not is_torn(format, log, from, before, is_first)
 
   fragment_is_not_zeros(format, log, from, at)
-  unfold is_torn(format, log, from, before, is_first)
-  if from < at {
-    steps_toward(format, log, from, at)
-    if parse_header(format, from, log[from..from + 11]) is some(found) {
-      end = from + found.size()
-      is_not_torn(format, log, end, at, before + log[from + 11..end], false)
-    }
+  if from < at and parse_header(format, from, log[from..from + 11]) is some(found) {
+    end = from + found.size()
+    is_not_torn(format, log, end, at, before + log[from + 11..end], false)
   }
 }

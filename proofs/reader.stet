@@ -183,8 +183,6 @@ proof fn Reader.passes_fragment(self, header: Header) {
             later
           }
     }
-  } by {
-    @passes_piece(:fragment(header))
   }
 }
 
@@ -200,8 +198,6 @@ proof fn Reader.seeks_past(self, piece: Piece) {
       in_range(scan(@format, log, at), @start, @end)
         == in_range(scan(@format, log, at + piece.size()), @start, @end)
     }
-  } by {
-    @passes_piece(piece)
   }
 }
 
@@ -216,9 +212,6 @@ proof fn Reader.resumes_past(self, piece: Piece) {
     if @input.is_from(log) and piece is :padding(_) {
       resume_place(@format, log, at) == resume_place(@format, log, end)
     }
-  } by {
-    unfold resume_place(@format, log, at)
-    unfold resume_place(@format, log, end)
   }
 
   claim every log: List<u8> {
@@ -230,10 +223,6 @@ proof fn Reader.resumes_past(self, piece: Piece) {
         and resume_place(@format, log, at)
           == if is_blank { at } else { resume_place(@format, log, next) }
     }
-  } by {
-    unfold resume_place(@format, log, at)
-    unfold is_torn(@format, log, at, [], true)
-    unfold is_torn(@format, log, at, @checksum.covered, false)
   }
 }
 
@@ -260,9 +249,6 @@ proof fn Reader.resumes_past_fragment(self, header: Header) {
   } by {
     @passes_fragment(header)
     contents.fragment_is_not_zeros(@format, log, at, at)
-    unfold resume_place(@format, log, at)
-    unfold is_torn(@format, log, at, [], true)
-    unfold is_torn(@format, log, at, @checksum.covered, false)
   }
 
   claim every log: List<u8> {
@@ -270,8 +256,6 @@ proof fn Reader.resumes_past_fragment(self, header: Header) {
       resume_place(@format, log, 0) == resume_place(@format, log, at)
     }
   } by {
-    @passes_fragment(header)
-    @can_append_after(:fragment(header))
     contents.ending_follows_anchor(@format, log, at)
   }
 }
@@ -286,9 +270,6 @@ proof fn Reader.ends_torn_record(self) {
     if @input.is_from(log) {
       not are_zeros_from(log, at) and not is_torn(@format, log, at, @checksum.covered, false)
     }
-  } by {
-    contents.fragment_is_not_zeros(@format, log, at, at)
-    unfold is_torn(@format, log, at, @checksum.covered, false)
   }
 }
 
@@ -305,10 +286,5 @@ proof fn Reader.resumes_here(self) {
         and resume_place(@format, log, at) == at
         and (boundary < log.size or resume_place(@format, log, boundary) == boundary)
     }
-  } by {
-    unfold resume_place(@format, log, at)
-    unfold resume_place(@format, log, boundary)
-    unfold is_torn(@format, log, at, [], true)
-    unfold is_torn(@format, log, at, @checksum.covered, false)
   }
 }

@@ -14,6 +14,9 @@ None.
 8. The ending that's found from the end is always the one that a full recovery gives, whatever the bytes.
 9. Reading backward gives me each intact record exactly once, newest first, and no other.
 10. All that's proved of the package is proved in a program that imports it, too.
+11. After I finish a block, the next record starts at a block boundary, and no earlier byte has changed.
+12. Finishing blocks changes neither which records I read back nor their order.
+13. Reopening an undamaged log never cuts into a finished block.
 
 ## Other rules
 - A damaged payload loses only its own record. A damaged header loses the rest of its block. A reader doesn't search a block for the next header, since it could then take a record's contents for a record.
@@ -22,7 +25,9 @@ None.
 - A log that ends in zeros, from where a header should be, has an unfinished write. A wiped last block looks the same, so it's reported that way too.
 - Zeros that an unfinished write follows are damage, and are kept. If nothing is appended after that write is cut, the next recovery cuts them too.
 - A final fragment that's all there but fails its checksum is damage, even if a power cut caused it.
-- Padding isn't checked, and damage to it isn't reported.
+- Padding isn't checked, and damage to it isn't reported. The same goes for filler, apart from its header, without which the rest of its block is skipped as `bad_header`.
+- Filler that's cut short after its header still finishes its block. Nothing is unfinished, and the log resumes at the next boundary. If it's cut inside its header, it's an unfinished write, since it can't be told from a record.
+- Damage on both sides of padding or filler is one skip, which includes it, unless a record is seen to start between them.
 - A record may be empty.
 - A range is from its start up to, but not including, its end. A record belongs to the range that has the first byte of its first header.
 - A reader that starts after offset 0 and sees no record start gives no position for resuming. Start it earlier.

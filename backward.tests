@@ -46,7 +46,7 @@ fn Source.backward(
   }
 }
 
-fn backward(format: Format, log: [u8], before: Size = Size.largest()) -> List<Event> {
+pub fn backward(format: Format, log: [u8], before: Size = Size.largest()) -> List<Event> {
   var source = Source.new(log)
   source.backward(format, before)
 }
@@ -57,9 +57,9 @@ fn forward_in_reverse(format: Format, log: [u8], before: Size) -> List<Event> {
     + events.filter(event => event is :unrecognized)
 }
 
-fn record(offset: Size, text: Str) -> Event { :record(Record { offset, bytes: text.bytes }) }
+pub fn record(offset: Size, text: Str) -> Event { :record(Record { offset, bytes: text.bytes }) }
 
-fn skip(start: Size, end: Size, cause: Cause) -> Event { :skipped(Skip { start, end, cause }) }
+pub fn skip(start: Size, end: Size, cause: Cause) -> Event { :skipped(Skip { start, end, cause }) }
 
 const one = record(0, "one")
 const two = record(14, "two")

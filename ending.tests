@@ -12,7 +12,7 @@ fn Source.ending(edit self, format: Format) -> Ending? {
   }
 }
 
-fn ending_of(format: Format, log: [u8]) -> Ending? {
+pub fn ending_of(format: Format, log: [u8]) -> Ending? {
   var source = Source.new(log)
   source.ending(format)
 }

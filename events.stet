@@ -33,7 +33,8 @@ Skip is Shown {
 
 pub data Ending {
   // Where appending is safe. First set the file's size to this, and sync it. It's before the file's
-  // end after an unfinished write, and beyond it if the last block is too damaged to add to.
+  // end after an unfinished write, and beyond it if the last block is too damaged to add to, or
+  // its filler is cut short.
   resume_at: Size,
 
   // How many bytes an unfinished final write left at `resume_at`, or 0 if there was none.

@@ -1,10 +1,10 @@
-// The 11 bytes in front of each fragment. Numbers are little-endian.
+// The 11 bytes in front of each fragment, or of filler. Numbers are little-endian.
 //
 //     0..4    CRC-32C of the format's version (1 byte), bytes 4..11, the header's offset (8), the
 //             log id (4) and the block size (4)
 //     4..8    low half of the XXH64 of the record, from its first byte to the end of this fragment
 //     8..10   size of the payload that follows
-//     10      kind: 1 whole, 2 first, 3 middle, 4 last
+//     10      kind: 1 whole, 2 first, 3 middle, 4 last, or 5 for filler
 //
 // A header has a checksum of its own so that a damaged size can't pass for an unfinished write. It
 // covers the offset so that bytes which land in the wrong place aren't read a second time.
@@ -26,6 +26,9 @@ pub table Kind | code: u8 | starts_record: Bool | ends_record: Bool {
   middle       | 3        | false               | false
   last         | 4        | false               | true
 }
+
+// Filler's header has this in place of a kind, and 0 in place of a record's checksum.
+const filler_code: u8 = 5
 
 pub table kind_of(starts_record: Bool, ends_record: Bool) -> Kind {
   true  | true  => :whole
@@ -58,12 +61,23 @@ pub fn can_hold_fragment(room: Size) -> Bool { room > header_size }
 pub fn Header.encode(self, format: Format, offset: Size) -> [u8; header_size] {
   claim @is_stored_as(format, offset, result)
 
-  var bytes = [u8(0); header_size]
-  bytes.store_le32(0, @checksum(format, offset))
-  bytes.store_le32(4, @record_checksum)
-  bytes.store_le16(8, @payload_size)
-  bytes[10] = @kind.code
-  bytes
+  @fields().encode(format, offset)
+}
+
+// Returns the header of filler that goes from `offset` to the end of its block.
+pub fn filler_header(format: Format, offset: Size) -> [u8; header_size] {
+  require can_hold_fragment(format.room_at(offset))
+
+  payload_size = u16(format.room_at(offset) - header_size)
+  Fields { record_checksum: 0, payload_size, code: filler_code }.encode(format, offset)
+}
+
+// Whether `bytes`, which were found at `offset`, start with filler's header. Filler never starts a
+// block, so it never comes between a record's fragments, or before a file has been recognized.
+pub fn starts_filler(format: Format, offset: Size, bytes: [u8]) -> Bool {
+  require can_hold_fragment(format.room_at(offset))
+
+  offset != format.block_start(offset) and bytes.starts_with(filler_header(format, offset))
 }
 
 // Reads the header at the start of `bytes`, which were found at `offset`. Returns none if it
@@ -82,7 +96,7 @@ pub fn Header.decode(format: Format, offset: Size, bytes: [u8]) -> Header? {
   }
 
   if not header.fits(format.room_at(offset)) { return none }
-  if bytes.load_le32(0) != header.checksum(format, offset) { return none }
+  if bytes.load_le32(0) != header.fields().checksum(format, offset) { return none }
   header
 }
 
@@ -114,12 +128,28 @@ spec fn Header.is_stored_as(self, format: Format, offset: Int, bytes: [u8]) -> B
   layout.is_header(format, offset, bytes, @record_checksum, @payload_size, code)
 }
 
-fn Header.checksum(self, format: Format, offset: Size) -> u32 {
+// What a header stores after its own checksum.
+data Fields { record_checksum: u32, payload_size: u16, code: u8 }
+
+fn Header.fields(self) -> Fields {
+  Fields { record_checksum: @record_checksum, payload_size: @payload_size, code: @kind.code }
+}
+
+fn Fields.encode(self, format: Format, offset: Size) -> [u8; header_size] {
+  var bytes = [u8(0); header_size]
+  bytes.store_le32(0, @checksum(format, offset))
+  bytes.store_le32(4, @record_checksum)
+  bytes.store_le16(8, @payload_size)
+  bytes[10] = @code
+  bytes
+}
+
+fn Fields.checksum(self, format: Format, offset: Size) -> u32 {
   var covered = [u8(0); 24]
   covered[0] = version
   covered.store_le32(1, @record_checksum)
   covered.store_le16(5, @payload_size)
-  covered[7] = @kind.code
+  covered[7] = @code
   covered.store_le64(8, u64(offset))
   covered.store_le32(16, format.log_id)
   covered.store_le32(20, u32(format.block_size))

@@ -2,19 +2,20 @@
 
 import ./contents
 import ./format { Format }
-import ./header { Header, can_hold_fragment, header_size }
+import ./header { Header, can_hold_fragment, header_size, starts_filler }
 
 // Each case but `fragment` runs to the end of the block or of the log, and holds its size.
 pub type Piece =
   | fragment(Header)  // The header checks out, and the whole payload follows it, unchecked.
   | padding(Size)     // The block has no room for a fragment.
+  | filler(Size)      // The writer finished the block. Only the header is checked.
   | zeros(Size)       // Space that was never written, or was wiped.
   | garbage(Size)     // There's no header, so nothing says where the next fragment starts.
 
 pub fn Piece.size(self) -> Size {
   match self {
     :fragment(header) => header.fragment_size()
-    :padding(size) | :zeros(size) | :garbage(size) => size
+    :padding(size) | :filler(size) | :zeros(size) | :garbage(size) => size
   }
 }
 
@@ -36,8 +37,10 @@ pub fn piece_at(format: Format, offset: Size, bytes: [u8], is_final: Bool) -> Pi
     return if header.fragment_size() <= rest.size { :fragment(header) } else { none }
   }
 
-  // Searching the rest for a header would let whoever chooses a record's contents forge records.
   if rest.size < room and not is_final { return none }
+  if starts_filler(format, offset, rest) { return :filler(rest.size) }
+
+  // Searching the rest for a header would let whoever chooses a record's contents forge records.
   if is_all_zeros(rest) { :zeros(rest.size) } else { :garbage(rest.size) }
 }
 

@@ -19,7 +19,7 @@ type Phase =
   | between_records
   | in_record   // One or more good fragments, but not the last.
   | in_zeros    // Damage if anything follows, and otherwise an unfinished write.
-  | in_garbage  // Or other bytes among which no fragment can be found.
+  | in_garbage  // Or other bytes among which no fragment can be found, such as filler.
 
 // Until a reader passes the start of the log or of a record, it can't tell whether the bytes before
 // it left a record unfinished.
@@ -43,8 +43,9 @@ pub type Reader {
   stage: Stage,
   phase: Phase = :between_records,
 
-  // Each byte before this offset is in a delivered record, a skipped range or padding. The bytes
-  // that were used after it could still turn out to be a record, damage or an unfinished write.
+  // Each byte before this offset is in a delivered record, a skipped range, padding or filler. The
+  // bytes that were used after it could still turn out to be a record, damage or an unfinished
+  // write.
   settled: Size,
 
   // The record so far, and its checksum, in the phase `in_record`.
@@ -369,7 +370,7 @@ fn Reader.skip_partial_block(edit self) {
   }
 }
 
-// Uses up the padding, zeros or garbage at the next byte.
+// Uses up the padding, filler, zeros or garbage at the next byte.
 fn Reader.pass_over(edit self, piece: Piece) {
   proved require piece is not :fragment(_) and @stage is not :seeking and @is_at_a_piece()
   proved require is_piece_at(@format, @input.offset, @input.bytes(), @input.is_closed, piece)
@@ -384,6 +385,10 @@ fn Reader.pass_over(edit self, piece: Piece) {
   proof @can_append_after(piece)
   if piece is :garbage(size) {
     @skip_over(size, :bad_header)
+    @phase = :in_garbage
+  } else if piece is :filler(size) {
+    @input.advance(size)
+    @settled = @input.offset
     @phase = :in_garbage
   } else if piece is :zeros(size) {
     @input.advance(size)
@@ -525,7 +530,7 @@ fn Reader.finish(edit self) -> Event {
   if is_refused { return :unrecognized }
   if @stage is :unanchored { return :end_of_range }
 
-  // A record that was added to a block after garbage would be skipped along with it.
+  // A record that was added to a block after garbage or filler would be passed over with it.
   resume_at = if @phase is :in_garbage { @format.next_boundary(@settled) } else { @settled }
   :end_of_log(Ending { resume_at, unfinished_size: @input.end - @settled })
 }

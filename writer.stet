@@ -2,7 +2,7 @@
 
 import ./checksum { RecordChecksum }
 import ./format { Format, offset_after }
-import ./header { Header, can_hold_fragment, header_size, kind_of }
+import ./header { Header, can_hold_fragment, filler_header, header_size, kind_of }
 import ./layout
 
 pub type Writer {
@@ -65,6 +65,18 @@ pub fn Writer.append(edit self, edit out: List<u8>, record: [u8]) -> Size {
     @position = offset_after(@position, header.fragment_size())
     written += size
     if kind.ends_record { return start }
+  }
+}
+
+// Adds filler to the end of `out`, up to the next block boundary, so that no later record shares a
+// block with the earlier ones. At a boundary, it adds nothing.
+pub fn Writer.finish_block(edit self, edit out: List<u8>) {
+  @pad_block(edit out)
+  size = @format.next_boundary(@position) - @position
+  if size > 0 {
+    out.extend(filler_header(@format, @position))
+    out.grow_by(size - header_size, 0)
+    @position = offset_after(@position, size)
   }
 }
 

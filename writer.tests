@@ -58,3 +58,17 @@ test "the stored format doesn't change" {
       "c61d75b6f18b378a0800047065746974696f6e",
     ].join("")
 }
+
+fn filler_at(position: Size) -> Text {
+  var writer = Writer.new(Format { block_size: 32, log_id: 7 }, position), out = List<u8>()
+  writer.finish_block(edit out)
+  codec.hex(out)
+}
+
+// These were worked out by another program too.
+test filler_at {
+  14 => "3946ee720000000007000500000000000000"
+  52 => "934c3ab80000000001000500"
+  53 => "0000000000000000000000"
+  64 => ""
+}

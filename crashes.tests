@@ -6,7 +6,7 @@ import ./helpers {
   Written, copy_some, ending_past, read_log, small, sort_events, write_all, write_sizes,
 }
 import ./recordlog { Ending, Event, Format, Reader, Record, Unrecognized, Writer }
-import ./rules { Sample, end_of, random_record, resized }
+import ./rules { Sample, end_of, random_record, resized, write_some }
 
 const rounds = 8
 
@@ -14,13 +14,8 @@ fn random_format(edit rng: random.Rng) -> Format { Format { block_size: 16 << rn
 
 // Returns the log with a few more records, or with none.
 fn append_some(edit rng: random.Rng, format: Format, log: [u8]) -> Written {
-  var writer = Writer.new(format, log.size), bytes = copy log
-  records = List.filled_by(rng.below(5), _ => {
-    contents = random_record(edit rng, format)
-    Record { offset: writer.append(edit bytes, contents), bytes: contents }
-  })
-
-  Written { bytes, records }
+  contents = List.filled_by(rng.below(5), _ => random_record(edit rng, format))
+  write_some(edit rng, format, log, contents)
 }
 
 // A kill leaves only the start of what was written from `start` on.
@@ -80,6 +75,22 @@ test "a record that survives one crash survives all the later ones" (seed: u64) 
     expect survivors.all(record => end_of(format, record) <= ending.resume_at)
     log = resized(sample.damaged, ending.resume_at)
     good_headers.retain(at => at < log.size)
+  }
+}
+
+test "a crash after a finished block never cuts into that block" (seed: u64) {
+  var rng = random.new(seed)
+  format = random_format(edit rng)
+  var synced = append_some(edit rng, format, []), writer = Writer.new(format, synced.bytes.size)
+  writer.finish_block(edit synced.bytes)
+
+  var log = copy synced.bytes
+  for _ in 0..rounds {
+    log = after_power_cut(edit rng, append_some(edit rng, format, log).bytes, synced.bytes.size)
+    (records, ending) = recovered(edit rng, format, log)
+    expect records.first_items(synced.records.size) == synced.records
+    expect ending.resume_at >= synced.bytes.size
+    log = resized(log, ending.resume_at)
   }
 }
 

@@ -3,7 +3,7 @@
 import ./backward { backward, record, skip }
 import ./ending { ending_of }
 import ./header { filler_header }
-import ./helpers { clean_end, events_of, one_two_three, small, write_all, write_sizes }
+import ./helpers { clean_end, events_of, one_two_three, read_log, small, write_all, write_sizes }
 import ./recordlog { Ending, Event, Format, Reader, Writer }
 
 fn finished(format: Format, log: [u8]) -> List<u8> {
@@ -110,6 +110,17 @@ test "a torn or ruined write after a finished block leaves that block alone" {
 
   log[32_768..].fill(0)
   expect_to_read(Format {}, log, first_three, Ending { resume_at: 32_768, unfinished_size: 15 })
+}
+
+test "ruining the sector where the next record starts loses no record of a finished block" {
+  format = Format {}
+  synced = write_sizes(format, List.filled(36, 100))
+  is_finished = each(false, true)
+  before = if is_finished { finished(format, synced.bytes) } else { synced.bytes }
+  var log = appended(format, before, List.filled(5000, u8('x')))
+  sector = before.size - before.size % 4096
+  log[sector..sector + 4096].fill(each(0, 255))
+  expect read_log(format, log).records == if is_finished { synced.records } else { [] }
 }
 
 test "filler that's cut short still finishes its block, once its header is there" {

@@ -5,7 +5,11 @@ import ./recordlog { Ending, Event, Format, Reader, Record, Skip, Writer }
 // A block holds one header and 21 more bytes.
 pub const small = Format { block_size: 32 }
 
-pub data Written { bytes: List<u8>, records: List<Record> }
+pub data Written {
+  bytes: List<u8>,
+  records: List<Record>,
+  finished_at: List<Size> = [],  // The writer's position each time that it finished a block.
+}
 
 pub fn write_all(format: Format, contents: [List<u8>]) -> Written {
   var writer = Writer.new(format), bytes = List<u8>()

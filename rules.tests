@@ -18,6 +18,29 @@ pub fn random_record(edit rng: random.Rng, format: Format) -> List<u8> {
   List.filled_by(size, at => if at < zeros_from { u8(rng.below(256)) } else { 0 })
 }
 
+// Returns `log` with these records added. Half of the time, it also finishes blocks among them.
+pub fn write_some(
+  edit rng: random.Rng,
+  format: Format,
+  log: [u8],
+  contents: [List<u8>],
+) -> Written {
+  var writer = Writer.new(format, log.size), written = Written { bytes: log, records: [] }
+  finishes_blocks = rng.below(2) == 0
+  for index in 0..=contents.size {
+    while finishes_blocks and rng.below(3) == 0 {
+      written.finished_at.push(writer.position)
+      writer.finish_block(edit written.bytes)
+    }
+
+    if contents.get(index) is some(bytes) {
+      written.records.push(Record { offset: writer.append(edit written.bytes, bytes), bytes })
+    }
+  }
+
+  written
+}
+
 fn damage(edit rng: random.Rng, format: Format, edit log: List<u8>) {
   if log.is_empty() { return }
   at = rng.below(log.size)
@@ -44,7 +67,8 @@ pub fn for_each_sample<E>(seed: u64, check: fn(Sample, edit random.Rng) fails E)
     // Small blocks have the most edges, and large ones are slow, so just one sample has those.
     doublings = if round < 20 { rng.below(4) } else { 4 + rng.below(9) }
     format = Format { block_size: 16 << doublings, log_id: u32(rng.below(3)) }
-    written = write_all(format, List.filled_by(rng.below(12), _ => random_record(edit rng, format)))
+    contents = List.filled_by(rng.below(12), _ => random_record(edit rng, format))
+    written = write_some(edit rng, format, [], contents)
     var damaged = copy written.bytes
     for _ in 0..rng.below(4) { damage(edit rng, format, edit damaged) }
     check(Sample { format, written, damaged }, edit rng)
@@ -117,7 +141,14 @@ test "one byte that isn't zero makes a file of zeros unrecognized, unless it's t
     }
 }
 
-test "each byte is in one record, one skipped range, the unfinished write or padding" (seed: u64) {
+// Whether the bytes from `at` to the end of their block are padding, or filler with a good header.
+fn Sample.is_unused_from(self, at: Int) -> Bool {
+  room = @format.block_size - at % @format.block_size
+  is_filler = room < @format.block_size and @written.finished_at.any(start => start == at)
+  room <= 11 or (is_filler and @is_unchanged(at, at + 11))
+}
+
+test "each byte is in one record, one skip, the unfinished write, padding or filler" (seed: u64) {
   for_each_sample(seed, (sample, edit _rng) => {
     var covered = 0
     for event in events_of(Reader.new(sample.format), sample.damaged) {
@@ -130,7 +161,7 @@ test "each byte is in one record, one skipped range, the unfinished write or pad
       }
 
       room = sample.format.block_size - covered % sample.format.block_size
-      expect covered <= start <= covered + if room <= 11 { room } else { 0 }
+      expect covered <= start <= covered + if sample.is_unused_from(covered) { room } else { 0 }
       expect start < end or event is :end_of_log(_) | :unrecognized
       covered = end
     }
@@ -251,6 +282,20 @@ test "resuming loses nothing, and what's added can be read" (seed: u64) {
     found = read_log(sample.format, log)
     expect found.records == expected
     expect found.ending == clean_end(log.size)
+  })
+}
+
+test "an undamaged log with finished blocks has all its records, and nothing else" (seed: u64) {
+  for_each_sample(seed, (sample, edit rng) => {
+    written = sample.written
+    expect events_of(Reader.new(sample.format), written.bytes, 1 + rng.below(200))
+      == written.records.map(record => Event.record(record))
+        + [:end_of_log(clean_end(written.bytes.size))]
+
+    for position in written.finished_at {
+      next = written.records.first_where(record => record.offset >= position)
+      expect (next?.offset else written.bytes.size) == position.round_up(sample.format.block_size)
+    }
   })
 }
 

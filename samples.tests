@@ -3,7 +3,7 @@
 import random
 import ./helpers { copy_some, one_two_three, small, write_all }
 import ./recordlog { Format }
-import ./rules { random_record }
+import ./rules { random_record, write_some }
 
 // A file whose first `size` bytes are a log. It keeps track of what's read.
 pub data Source {
@@ -57,7 +57,7 @@ pub fn for_each_long_sample<E>(seed: u64, check: fn(Format, edit Source, edit ra
     for _ in 0..rng.below(4) { contents.push(random_record(edit rng, small)) }
   }
 
-  var file = write_all(format, contents).bytes
+  var file = write_some(edit rng, format, [], contents).bytes
   for _ in 0..rng.below(4) {
     at = random_offset(edit rng, file.size - 1)
     match rng.below(4) {

@@ -6,9 +6,13 @@ import recordlog { Format, Reader, Skip, Writer }
 
 // Keeps lines of text in a record log.
 type Command =
-  | append(log: cli.File)       // add each line of standard input as a record
-  | read(log: cli.File, Range)  // print each record that starts in a range of bytes
-  | last(log: cli.File, Page)   // print the last records, newest first
+  | append(log: cli.File, Append)  // add each line of standard input as a record
+  | read(log: cli.File, Range)     // print each record that starts in a range of bytes
+  | last(log: cli.File, Page)      // print the last records, newest first
+
+data Append {
+  finish_block: Bool,  // fill up the last block, so that later appends leave it alone
+}
 
 data Range {
   start: Size = 0,  // the range's first offset
@@ -20,6 +24,7 @@ data Page {
   before: Size?,     // the offset that they have to start before
 }
 
+Append is cli.Cli
 Command is cli.Cli
 Page is cli.Cli
 Range is cli.Cli
@@ -65,7 +70,7 @@ fn sync_or_undo(edit log: io.Appender) {
   }
 }
 
-fn append(path: Path) {
+fn append(path: Path, options: Append) {
   var log = io.open_appender(path)  // Other writers wait until this is dropped.
   ending =
     recordlog.find_ending(format, log.size, (at, edit into) => log.file.read_at(at, edit into))
@@ -87,6 +92,7 @@ fn append(path: Path) {
     }
   })
 
+  if options.finish_block { writer.finish_block(edit batch) }
   log.add(batch)
   sync_or_undo(edit log)
 }
@@ -142,7 +148,7 @@ fn print_last(path: Path, page: Page) {
 fn main() -> u8 {
   command = cli.read<Command>("demo") catch e { return cli.report(e) }
   match command {
-    :append(log) => append(log.path())
+    :append(log, options) => append(log.path(), options)
     :read(log, range) => print_records(log.path(), range)
     :last(log, page) => print_last(log.path(), page)
   }

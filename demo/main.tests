@@ -70,6 +70,42 @@ test "a damaged last block is kept, and appending resumes in the next" with scen
   })
 }
 
+fn stored_log() -> List<u8> {
+  read_file_bytes("log") else panic("the log was just written")
+}
+
+test "append finishes the block if it's asked to, even with no lines" with scenarios {
+  scenarios.run(main, autostart: false, () => {
+    expect run_command("append log --finish-block") == CommandResult {}
+    expect stored_log().is_empty()
+
+    expect run_command("append log --finish-block", input: "one\ntwo\n") == CommandResult {}
+    finished = stored_log()
+    expect finished.size == 32_768
+    expect run_command("append log --finish-block") == CommandResult {}
+    expect stored_log() == finished
+
+    expect run_command("append log", input: "three\n") == CommandResult {}
+    expect stored_log().size == 32_784 and stored_log().starts_with(finished)
+    expect run_command("append --finish-block log") == CommandResult {}
+    expect stored_log().size == 65_536
+
+    expect run_command("read log") == CommandResult { stdout: "one\ntwo\nthree\n" }
+    expect run_command("last log") == CommandResult { stdout: "three\ntwo\none\n" }
+  })
+}
+
+test "filler that was cut short is completed by the next append" with scenarios {
+  with_log(_ => {
+    expect run_command("append log --finish-block") == CommandResult {}
+    finished = stored_log()
+    write_file("log", finished[..4096])
+    expect run_command("append log", input: "four\n") == CommandResult {}
+    expect stored_log().size == 32_783 and stored_log().starts_with(finished)
+    expect run_command("read log") == CommandResult { stdout: "one\ntwo\nthree\nfour\n" }
+  })
+}
+
 test "a file that isn't a log is refused, and stays as it was" with scenarios {
   scenarios.run(main, autostart: false, () => {
     notes = "These are my notes, not a log.\n"
@@ -97,6 +133,12 @@ test "a ruined log is refused, though its record holds a fragment" with scenario
 
 test "whatever fails, a record of several blocks is added whole or not at all" with scenarios {
   with_log(_ => check_all_or_nothing("append log", input: "x".repeat(70_000), reads: ["read log"]))
+}
+
+test "so is a record whose block is then finished" with scenarios {
+  with_log(_ => {
+    check_all_or_nothing("append log --finish-block", input: "four", reads: ["read log"])
+  })
 }
 
 test "a failed sync is undone, even if the first try at that fails" with scenarios {
@@ -128,7 +170,7 @@ test "a power cut doesn't join a record to the unfinished one that it replaces"
   io.save("log", torn[..torn.size - 1])
 
   Disk.power_loss_after = each(0..8)
-  append("log") catch _ {}
+  append("log", Append { finish_block: false }) catch _ {}
   Disk.restart(each(0..100))
 
   file = io.open("log")

@@ -74,3 +74,25 @@ done
 wait
 ./demo read log | sort -n > found
 seq 1 200000 | cmp - found
+
+echo "So do writers that finish their blocks, and each leaves the earlier blocks as they were."
+./demo append log --finish-block < /dev/null
+cp log finished
+for writer in 4 5 6 7; do
+  seq $((writer * 50000 + 1)) $((writer * 50000 + 50000)) | ./demo append log --finish-block &
+done
+wait
+test $(($(wc -c < log) % 32768)) -eq 0
+cmp -n "$(wc -c < finished)" finished log
+./demo read log 2> errors | sort -n > found
+seq 1 400000 | cmp - found
+test ! -s errors
+
+echo "A block can be finished after the long record, which ends partway through one."
+rm log
+head -n 1000001 lines | ./demo append log --finish-block
+test $(($(wc -c < log) % 32768)) -eq 0
+tail -n 1000000 lines | ./demo append log 2> errors
+./demo read log 2>> errors | cmp - lines
+./demo last log --count 3000000 2>> errors | tac | cmp - lines
+test ! -s errors

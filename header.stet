@@ -68,6 +68,8 @@ pub fn Header.encode(self, format: Format, offset: Size) -> [u8; header_size] {
 pub fn filler_header(format: Format, offset: Size) -> [u8; header_size] {
   require can_hold_fragment(format.room_at(offset))
 
+  claim layout.is_header(format, offset, result, 0, format.room_at(offset) - 11, 5)
+
   payload_size = u16(format.room_at(offset) - header_size)
   Fields { record_checksum: 0, payload_size, code: filler_code }.encode(format, offset)
 }
@@ -75,7 +77,9 @@ pub fn filler_header(format: Format, offset: Size) -> [u8; header_size] {
 // Whether `bytes`, which were found at `offset`, start with filler's header. Filler never starts a
 // block, so it never comes between a record's fragments, or before a file has been recognized.
 pub fn starts_filler(format: Format, offset: Size, bytes: [u8]) -> Bool {
-  require can_hold_fragment(format.room_at(offset))
+  require can_hold_fragment(format.room_at(offset)) and bytes.size >= header_size
+
+  claim result == layout.is_filler_header(format, offset, bytes[..11])
 
   offset != format.block_start(offset) and bytes.starts_with(filler_header(format, offset))
 }

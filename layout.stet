@@ -1,4 +1,5 @@
-// Says, for the proofs, which bytes hold a record. It calls none of the writer's or reader's code.
+// Says, for the proofs, which bytes hold a record or finish a block. It calls none of the writer's
+// or reader's code.
 
 import crc { crc32c_of }
 import xxh
@@ -67,6 +68,22 @@ pub spec fn is_header(
     and bytes.load_le32(4) == record_checksum
     and bytes.load_le16(8) == payload_size
     and bytes[10] == code
+}
+
+// Whether `bytes` are the header of filler that goes from `offset` to the end of its block.
+pub spec fn is_filler_header(format: Format, offset: Int, bytes: [u8]) -> Bool {
+  used = offset % format.block_size
+  used > 0 and is_header(format, offset, bytes, 0, format.block_size - used - 11, 5)
+}
+
+// Whether `stored`, found at `offset`, is all that it takes to finish a block: nothing, padding, or
+// filler's header and then zeros.
+pub spec fn finishes_block(format: Format, offset: Int, stored: [u8]) -> Bool {
+  zeros_from = if stored.size > 11 { 11 } else { 0 }
+  stored.size < format.block_size
+    and (offset + stored.size) % format.block_size == 0
+    and (stored.size <= 11 or is_filler_header(format, offset, stored[..11]))
+    and every byte in stored[zeros_from..] { byte == 0 }
 }
 
 // Adding a fragment to the earlier ones, if there are any, gives the fragments of a longer record.

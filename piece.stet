@@ -3,6 +3,7 @@
 import ./contents
 import ./format { Format }
 import ./header { Header, can_hold_fragment, header_size, starts_filler }
+import ./layout
 
 // Each case but `fragment` runs to the end of the block or of the log, and holds its size.
 pub type Piece =
@@ -24,7 +25,7 @@ pub fn Piece.size(self) -> Size {
 pub fn piece_at(format: Format, offset: Size, bytes: [u8], is_final: Bool) -> Piece? {
   claim if result is some(piece) { 0 < piece.size() <= min(bytes.size, format.room_at(offset)) }
   claim if result is some(:fragment(found)) { found.is_valid_at(format, offset, bytes) }
-  claim if result is some(:padding(_)) { offset % format.block_size != 0 }
+  claim if result is some(:padding(_) | :filler(_)) { offset % format.block_size != 0 }
   claim is_piece_at(format, offset, bytes, is_final, result)
 
   room = format.room_at(offset)
@@ -70,7 +71,9 @@ pub spec fn is_piece_at(
   }
 
   if size < room and not is_final { return piece is none }
-  if every byte in bytes[..size] { byte == 0 } {
+  if layout.is_filler_header(format, offset, bytes[..11]) {
+    piece is some(:filler(found)) and found == size
+  } else if every byte in bytes[..size] { byte == 0 } {
     piece is some(:zeros(found)) and found == size
   } else {
     piece is some(:garbage(found)) and found == size

@@ -71,6 +71,9 @@ pub fn Writer.append(edit self, edit out: List<u8>, record: [u8]) -> Size {
 // Adds filler to the end of `out`, up to the next block boundary, so that no later record shares a
 // block with the earlier ones. At a boundary, it adds nothing.
 pub fn Writer.finish_block(edit self, edit out: List<u8>) {
+  claim layout.finishes_block(@format, old @position, out[old out.size..])
+  claim out[..old out.size] == old out and @position == old @position + out.size - old out.size
+
   @pad_block(edit out)
   size = @format.next_boundary(@position) - @position
   if size > 0 {

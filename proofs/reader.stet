@@ -88,7 +88,7 @@ proof fn Reader.recognizes(self, header: Header) {
 // A reader only looks for a piece where a fragment could start, and the same is true after it.
 proof fn Reader.can_append_after(self, piece: Piece) {
   spec at = @input.offset
-  spec end = if piece is :zeros(_) | :garbage(_) {
+  spec end = if piece is :filler(_) | :zeros(_) | :garbage(_) {
     at + contents.room_at(@format, at)
   } else {
     at + piece.size()
@@ -106,7 +106,7 @@ proof fn Reader.can_append_after(self, piece: Piece) {
   }
 
   claim every log: List<u8> {
-    if @is_reading(log) and piece is :zeros(size) | :garbage(size) {
+    if @is_reading(log) and piece is :filler(size) | :zeros(size) | :garbage(size) {
       contents.boundary_from(@format, at + size) == end
         and end % @format.block_size == 0
         and (at + size == end or at + size == log.size)
@@ -201,7 +201,7 @@ proof fn Reader.seeks_past(self, piece: Piece) {
   }
 }
 
-// What padding, zeros or garbage do to the place where the log ends.
+// What padding, filler, zeros or garbage do to the place where the log ends.
 proof fn Reader.resumes_past(self, piece: Piece) {
   spec at = @input.offset
   spec end = at + piece.size()
@@ -215,7 +215,7 @@ proof fn Reader.resumes_past(self, piece: Piece) {
   }
 
   claim every log: List<u8> {
-    if @input.is_from(log) and piece is :zeros(_) | :garbage(_) {
+    if @input.is_from(log) and piece is :filler(_) | :zeros(_) | :garbage(_) {
       is_blank = piece is :zeros(_) and are_zeros_from(log, end)
       next = if piece is :zeros(_) { end } else { contents.boundary_from(@format, end) }
       are_zeros_from(log, at) == is_blank

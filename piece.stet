@@ -21,8 +21,9 @@ pub fn Piece.size(self) -> Size {
 }
 
 // Returns the piece at the start of `bytes`, which were found at `offset`, or none if they end too
-// soon to tell. `is_final` says that the log ends where they do.
-pub fn piece_at(format: Format, offset: Size, bytes: [u8], is_final: Bool) -> Piece? {
+// soon to tell. `is_final` says that the log ends where they do. It's inline since it runs once for
+// each fragment.
+pub inline fn piece_at(format: Format, offset: Size, bytes: [u8], is_final: Bool) -> Piece? {
   claim if result is some(piece) { 0 < piece.size() <= min(bytes.size, format.room_at(offset)) }
   claim if result is some(:fragment(found)) { found.is_valid_at(format, offset, bytes) }
   claim if result is some(:padding(_) | :filler(_)) { offset % format.block_size != 0 }

@@ -1,7 +1,7 @@
 // Says, for the proofs, which records any bytes hold, by a plain scan of the whole log at once. It
 // calls none of the writer's or reader's code.
 
-part proofs/contents, proofs/appending, proofs/ending
+part proofs/contents, proofs/appending, proofs/ending, proofs/finishing
 
 import ./events { Ending }
 import ./format { Format }
@@ -88,6 +88,20 @@ pub spec fn is_the_ending(format: Format, log: [u8], ending: Ending) -> Bool {
   ending.resume_at == resume_place(format, log, 0)
     and is_safe_ending(format, log, ending)
     and not is_unrecognized(format, log)
+}
+
+// Whether resuming keeps all of `log`, whatever bytes come after it.
+pub spec fn is_never_cut(format: Format, log: [u8]) -> Bool {
+  every longer: List<u8> {
+    if log.size > 0 and log.is_prefix_of(longer) { resuming_keeps(format, longer, log.size) }
+  }
+}
+
+// Whether `log` isn't refused, and its ending is at `size` or later. If that's all of it, its
+// ending is just there.
+spec fn resuming_keeps(format: Format, log: [u8], size: Int) -> Bool {
+  place = resume_place(format, log, 0)
+  not is_unrecognized(format, log) and if size < log.size { place >= size } else { place == size }
 }
 
 // The first place that a scan from `at` gets to where a torn record starts, or where the log ends.

@@ -1,6 +1,6 @@
 // Proves the rules that take more than one function's claims to state. Nothing imports this file.
 
-import ./contents { Entry, can_append_at, intact_records, record_end }
+import ./contents { Entry, can_append_at, intact_records, is_never_cut, record_end }
 import ./recordlog {
   Ending, FileTooShort, Flow, Format, Reader, Record, Skip, Unrecognized, Writer,
 }
@@ -13,14 +13,45 @@ pub fn append(edit writer: Writer, edit log: List<u8>, record: [u8]) -> Size {
 
   claim intact_records(format, log)
     == intact_records(format, old log) + [Entry { offset: result, bytes: record }]
-  claim record_end(format, log, result) == log.size
+  claim record_end(format, log, result) == log.size and is_never_cut(format, log)
   claim writer.format == format
     and writer.position == log.size
     and can_append_at(format, log, log.size)
 
   offset = writer.append(edit log, record)
+  prove offset <= log.size
   proof contents.adds_one_record(format, old log, log, offset, record)
+  proof contents.record_is_never_cut(format, old log, log, offset, record)
   offset
+}
+
+// Finishing a block only adds bytes, up to the next boundary, and changes no record. `append` can
+// then go on.
+pub fn finish_block(edit writer: Writer, edit log: List<u8>) {
+  spec format = (old writer).format
+
+  proved require writer.position == log.size and can_append_at(format, log, log.size)
+
+  claim (old log).is_prefix_of(log) and log.size == contents.boundary_from(format, old log.size)
+  claim intact_records(format, log) == intact_records(format, old log)
+  claim writer.format == format
+    and writer.position == log.size
+    and can_append_at(format, log, log.size)
+
+  // If it adds nothing, a resumed log may still end in damage that looks unfinished.
+  claim if log.size > old log.size or is_never_cut(format, old log) { is_never_cut(format, log) }
+
+  writer.finish_block(edit log)
+  proof contents.filler_adds_no_record(format, old log, log)
+  proof contents.filler_is_never_cut(format, old log, log)
+}
+
+// The record after a finished block starts at the boundary.
+pub fn append_in_next_block(edit writer: Writer, edit out: List<u8>, record: [u8]) -> Size {
+  claim result == contents.boundary_from((old writer).format, (old writer).position)
+
+  writer.finish_block(edit out)
+  writer.append(edit out, record)
 }
 
 // A new log holds just the records that were appended to it, in order.
@@ -29,6 +60,20 @@ pub fn write_log(format: Format, records: [List<u8>]) -> List<u8> {
 
   var writer = Writer.new(format), log = List<u8>()
   for record in records { _ = append(edit writer, edit log, record) }
+
+  log
+}
+
+// So does one whose blocks were finished after any of its records.
+pub fn write_log_in_blocks(format: Format, records: [List<u8>], finish_after: [Size]) -> List<u8> {
+  claim intact_records(format, result).map(entry => entry.bytes) == records
+  claim is_never_cut(format, result)
+
+  var writer = Writer.new(format), log = List<u8>()
+  for index, record in records {
+    _ = append(edit writer, edit log, record)
+    if finish_after.has(index) { finish_block(edit writer, edit log) }
+  }
 
   log
 }

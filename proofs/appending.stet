@@ -167,6 +167,7 @@ proof fn scan_follows_layout(
   claim if is_complete {
     record_at(format, log, offset, [], true) == some(record)
       and record_end(format, log, offset) == end
+      and is_settled_at(format, log, end)
   } else {
     record_at(format, log, offset, [], true) == record_at(format, log, end, record, false)
       and record_end(format, log, offset) == record_end(format, log, end)
@@ -197,6 +198,7 @@ proof fn scan_follows_layout(
   }
 
   can_append_after(format, log, last, end)
+  if is_complete { last_fragment_settles(format, log, last, end) }
 }
 
 // Adding any padding, and then a record's fragments, adds just that record.

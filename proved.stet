@@ -19,7 +19,6 @@ pub fn append(edit writer: Writer, edit log: List<u8>, record: [u8]) -> Size {
     and can_append_at(format, log, log.size)
 
   offset = writer.append(edit log, record)
-  prove offset <= log.size
   proof contents.adds_one_record(format, old log, log, offset, record)
   proof contents.record_is_never_cut(format, old log, log, offset, record)
   offset

@@ -69,6 +69,7 @@ proof fn is_not_torn(format: Format, log: [u8], from: Int, at: Int, before: [u8]
 
   claim not is_torn(format, log, from, before, is_first)
 
+  // The anchor's header rules out a tail of zeros.
   fragment_is_not_zeros(format, log, from, at)
   if from < at and parse_header(format, from, log[from..from + 11]) is some(found) {
     end = from + found.size()

@@ -21,12 +21,10 @@ proof fn scan_passes_filler(format: Format, log: [u8], at: Int, end: Int) {
   prove end == at + room_at(format, at)
 
   if end - at > 11 {
+    // This byte is neither a fragment's kind nor 0.
     prove log[at + 10] == 5
-    prove parse_header(format, at, log[at..at + 11]) is none
     prove not is_torn(format, log, at, [], true)
   }
-
-  can_append_after(format, log, at, end)
 }
 
 pub proof fn filler_adds_no_record(format: Format, log: [u8], finished: [u8]) {

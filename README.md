@@ -165,7 +165,7 @@ For every block size, and every log of up to 2^48 bytes, however ruined:
 
 The demo takes a lock before it reads its file, and only cuts it or adds to it once `find_ending` has succeeded. It never adds to the file between asking for a cut and a sync that succeeds.
 
-The package's claims are also proved in a program that imports it, by `stet prove deps`. test/adding.sh checks that with an empty cache, since an importer gets neither proofs/found/ nor the search of `--thorough`.
+The package's claims are also proved in a program that imports it, by `stet prove deps`. slow/importer_proof.sh checks that with an empty cache, since an importer gets neither proofs/found/ nor the search of `--thorough`. The gate doesn't run it, so run it after you change a claim or proved code.
 
 Where the proofs stop:
 - They assume that the bytes which a reader was given don't change while it's in use, and that it's only closed, or given an empty read, at the log's end. See "Following a growing file across a crash".

@@ -1,6 +1,6 @@
 #!/bin/sh
-# Adds the package to a fresh program, proves it there, and runs README.md's examples. An importer
-# gets neither proofs/found/ nor the longer search, so the gate's own proof doesn't show this.
+# Adds the package to a fresh program, and runs README.md's examples. slow/importer_proof.sh proves
+# it there.
 set -e
 
 package=$PWD
@@ -14,7 +14,6 @@ export STET_CACHE="$work/cache"
 stet new program tool empty > /dev/null
 cd program
 stet add "$package" local/recordlog
-stet prove deps
 
 # Puts one of README.md's whole programs, counting from 1, in place of the fresh one.
 use_example() {

@@ -26,7 +26,6 @@ None.
 - Zeros that an unfinished write follows are damage, and are kept. If nothing is appended after that write is cut, the next recovery cuts them too.
 - A final fragment that's all there but fails its checksum is damage, even if a power cut caused it.
 - Padding isn't checked, and damage to it isn't reported. The same goes for filler, apart from its header, without which the rest of its block is skipped as `bad_header`.
-- Filler that's cut short after its header still finishes its block. Nothing is unfinished, and the log resumes at the next boundary. If it's cut inside its header, it's an unfinished write, since it can't be told from a record.
 - Damage on both sides of padding or filler is one skip, which includes it, unless a record is seen to start between them.
 - A record may be empty.
 - A range is from its start up to, but not including, its end. A record belongs to the range that has the first byte of its first header.

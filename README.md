@@ -33,6 +33,7 @@ fn main() {
 | `Format { block_size, log_id }` | A log's settings, which its writer and readers must share. Blocks are 32 KiB unless you choose another power of two from 16 to 65,536. Logs with different ids reject each other's bytes. |
 | `Writer.new(format, position)` | Starts a log, or continues one at `resume_at`. |
 | `writer.append(edit out, record)` | Adds a record's bytes to `out`, and returns its offset in the log. |
+| `writer.finish_block(edit out)` | Adds filler to `out` up to the next block boundary, where the next record then starts. At a boundary, it adds nothing. |
 | `recover(format, read_at, on_record, on_skip)` | Reads a whole log, and returns its `Ending { resume_at, unfinished_size }`. It fails with `Unrecognized` if the file isn't this log. |
 | `find_ending(format, size, read_at)` | Gives the same ending or refusal from the end of a log of `size` bytes. It doesn't check earlier records. |
 | `read_backward(format, size, read_at, on_record, on_skip, before)` | Passes on the records newest first, for as long as `on_record` returns `:go_on` and not `:stop`. With `before`, it gives only those that start before that offset. To page back, pass the offset of the last record that you were given. |
@@ -92,6 +93,35 @@ fn main() {
 - `read_backward` gives the records and skips of `Reader.for_range(format, 0, before)` in reverse, and refuses a file when that reader would, after the skip. An unfinished write is neither delivered nor skipped. When it gives you a record, it has read nothing more than 64 KiB before that record's start. It holds the records that start in one stretch of 64 KiB, finished or not.
 - Neither reads any byte more than twice, or any from `size` on. If a read before that gives nothing, they fail with `FileTooShort`. Don't cut the file while either is running.
 
+### Finishing a block
+An append usually lands in a disk sector that already holds synced records, and a power cut that ruins that sector loses them too. After an important record, finish its block, so that later writes leave it alone:
+
+```stet
+import io
+import local/recordlog { Format, Writer }
+
+fn main() {
+  format = Format {}
+  file = io.open_to_write("orders.log")  // This assumes that there's no other writer.
+  size = file.size()
+  ending = recordlog.find_ending(format, size, (at, edit into) => file.read_at(at, edit into))
+  file.resize(ending.resume_at)
+  file.sync()
+
+  var writer = Writer.new(format, ending.resume_at), bytes = List<u8>()
+  _ = writer.append(edit bytes, "paid in full")
+  writer.finish_block(edit bytes)
+  file.add(bytes)
+  file.sync()
+}
+```
+
+- **It costs the rest of the block,** which is up to `block_size - 11` bytes, or 32,757 by default. If you finish a block after every record, each takes at least a whole block.
+- **It protects the block once the filler is synced,** and only if blocks are at least as large as what your disk writes at once, which is often 4 KiB. The write that adds the filler can still ruin the sector that it starts in.
+- Filler gives no record, skip or unfinished write, however you read it. Only a `Reader.new` that starts partway through a block skips the rest of that block, filler included. "The format" gives its bytes.
+- If a crash cuts filler short after its header, `resume_at` is the next boundary, so resuming completes it. With less than the header, it's an unfinished write.
+- A log that never has a block finished is written as it always was. Don't give one that has to an earlier version of this package, which takes filler for damage.
+
 ### A file that isn't this log
 A file is *unrecognized* if it has at least 11 bytes, isn't all zeros, and has no header that checks out where a reader looks for one. That's how any other file looks, or a log with another Format. All of its bytes are skipped, and the reader that would have given the ending refuses it instead, so the examples above leave it as it was. One good header of any kind is enough to recognize a file, even if its payload is torn or damaged. There are two limits:
 - **A file of up to 10 bytes, or of zeros alone, is never refused,** since a crash in a log's first write leaves those. It's taken for an unfinished write, and resuming cuts off all of it.
@@ -116,7 +146,7 @@ If you're sure of the file and its Format, import `Ending` and `Unrecognized` to
 - Stop the readers while the writer cuts, and replace each with `Reader.for_range(format, last.offset + 1)`, where `last` is the last record that it delivered.
 
 ## The demo
-demo/main.stet keeps lines of text in a log. Unlike the examples above, it locks the file and undoes a failed write. `append` finds the ending from the end, so it lists no skipped ranges. It takes turns with `read` and `last`, so don't pipe either into it on the same log. If it's refused a file, it says why and exits with 1.
+demo/main.stet keeps lines of text in a log. Unlike the examples above, it locks the file and undoes a failed write. `append` finds the ending from the end, so it lists no skipped ranges. It takes turns with `read` and `last`, so don't pipe either into it on the same log. With `--finish-block`, `append` finishes the block before it syncs, even if there were no lines. If it's refused a file, it says why and exits with 1.
 
     stet build demo/main.stet -o tmp/demo
     printf 'one\ntwo\nthree\n' | tmp/demo append tmp/log
@@ -127,6 +157,7 @@ demo/main.stet keeps lines of text in a log. Unlike the examples above, it locks
     truncate -s 42 tmp/log              # as if it had crashed
     echo four | tmp/demo append tmp/log # removing an unfinished write at 28
     tmp/demo read tmp/log               # one, two, four
+    echo five | tmp/demo append tmp/log --finish-block  # the file now has 32,768 bytes
 
 **The demo doesn't survive a failed sync that it can't undo.** It tries twice to cut off what wasn't saved. If both tries fail, or it's killed first, those bytes still read back, so the next append builds on them and succeeds, and a power cut can then lose the records of both.
 
@@ -142,15 +173,19 @@ The format is this package's own. It resembles LevelDB's, but isn't compatible w
 | 8..10 | The payload's size |
 | 10 | 1 whole, 2 first, 3 middle, 4 last |
 
+*Filler* is a header with 0 in bytes 4..8, the size of the rest of the block in bytes 8..10 and 5 in byte 10, and then zeros to the end of the block. Only its header is checked, and it never starts a block. If the block has 11 bytes or fewer left, it's finished with padding, which is just zeros.
+
 The first checksum ties a fragment to its place, and the second ties it to the fragments before it. They catch accidents, and miss random damage about once in 2^32 times. A mix of two records is skipped as `bad_checksum`, and is missed no more often, whatever standard checksums the records hold. That's why the second isn't a CRC. They don't stop someone who can edit the file, or who crafts records to collide. A log in the format's first version is unrecognized.
 
 **Sync the file after you resize it, and before you append.** Otherwise a power cut can leave what was cut off among the new bytes.
 
 ## What's proved
-Two files state the format apart from the code. layout.stet says which bytes hold a record, and contents.stet says which records of any log are *intact*: those whose fragments all check out, and that can be reached by following headers from the start of their block. The rules that span several calls are in proved.stet.
+Two files state the format apart from the code. layout.stet says which bytes hold a record or finish a block, and contents.stet says which records of any log are *intact*: those whose fragments all check out, and that can be reached by following headers from the start of their block. The rules that span several calls are in proved.stet.
 
 For every block size, and every log of up to 2^48 bytes, however ruined:
 - **What's appended reads back.** The writer follows the format, and no fragment crosses a block boundary. Appending to a new or resumed log adds just that record to its intact ones.
+- **Finishing a block adds just the filler above, up to the next boundary,** where the next record starts. No earlier byte changes, and a new or resumed log keeps the same intact records, in the same order.
+- **Reopening never cuts into a finished block.** Once a record or filler has been added to a new or resumed log, its ending is at its size, with nothing unfinished. For as long as those bytes stay as they are, nothing that comes after them can move the ending back into them, or have the file refused.
 - **A reader delivers exactly the intact records of its range,** in order, however its bytes are split into chunks. It doesn't ask for more bytes while those that it has hold another. For `Reader.new`, the range is from the next block boundary on.
 - **`drain` and `recover` pass on those records and no others,** and all of them if they return, however few bytes each read gives. They never succeed, or refuse the file, once a read or another callback has failed.
 - **Writing over one block loses only records that touch it.** Cutting a log short loses none that ends before the cut.
@@ -176,7 +211,8 @@ Where the proofs stop:
 ## What's only tested
 These are tested, mostly on logs that are damaged at random (rules.tests) or crash again and again (crashes.tests). Those tests also try the proved rules, against the records that were really written.
 - A damaged record fails its checksums, and fragments of different records aren't joined, even if they hold checksums of their own (mixes.tests), within the limits under "The format".
-- Skipped ranges: every byte is in a record, a skipped range, the unfinished write or padding, each skip has the right cause, and `drain` passes it on.
+- Skipped ranges: every byte is in a record, a skipped range, the unfinished write, padding or filler, each skip has the right cause, and `drain` passes it on.
+- Filler gives no skip, and filler that's cut short or damaged is treated as this page says.
 - All of an unrecognized file is skipped.
 - A torn write is reported as unfinished, and not as damage.
 - Which reader gives the ending or the refusal. Readers of adjacent ranges report, between them, just the skipped ranges and ending that one reader would, apart from `unreadable_start`.
@@ -185,7 +221,7 @@ These are tested, mostly on logs that are damaged at random (rules.tests) or cra
 - How much `find_ending` and `read_backward` read, and how far back, including on logs of 1.1 GB and 400 MB. The demo removes an unfinished write of 300 MB in under 32 MB of memory. The memory of `read_backward` was only measured by hand.
 - The four calls that take callbacks finish, and a failure that they pass on is the callback's own.
 - Both ways of following a growing file across a crash.
-- This page's two programs work.
+- This page's three programs work.
 - The demo works. It's also tried under simulated kills and power cuts, and on a real file with a record of 128 MiB.
 
 A caller's mistakes are checked at run time, and panic: a range that ends before it starts, a push at the wrong offset or after `close`, a count from `read_at` that's outside its buffer, and a log of more than 2^56 bytes.

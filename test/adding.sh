@@ -42,3 +42,13 @@ stet run > printed
 printf '38: checkpoint\n59: two teas\n' | cmp - printed
 stet run > printed
 echo '97: checkpoint' | cmp - printed
+
+echo "Each record whose block is finished takes the rest of that block."
+use_example 3
+stet run
+test "$(wc -c < orders.log)" -eq 32768
+stet run
+test "$(wc -c < orders.log)" -eq 65536
+use_example 1
+stet run > printed
+tail -n 1 printed | grep -qx '32768: paid in full'

@@ -180,33 +180,38 @@ The first checksum ties a fragment to its place, and the second ties it to the f
 **Sync the file after you resize it, and before you append.** Otherwise a power cut can leave what was cut off among the new bytes.
 
 ## What's proved
-Two files state the format apart from the code. layout.stet says which bytes hold a record or finish a block, and contents.stet says which records of any log are *intact*: those whose fragments all check out, and that can be reached by following headers from the start of their block. The rules that span several calls are in proved.stet.
+A record is *intact* if all of its fragments check out, and so does every header before it in the block where it starts. So an undamaged record that follows a ruined header in its block isn't intact.
 
 For every block size, and every log of up to 2^48 bytes, however ruined:
 - **What's appended reads back.** The writer follows the format, and no fragment crosses a block boundary. Appending to a new or resumed log adds just that record to its intact ones.
-- **Finishing a block adds just the filler above, up to the next boundary,** where the next record starts. No earlier byte changes, and a new or resumed log keeps the same intact records, in the same order.
-- **Reopening never cuts into a finished block.** Once a record or filler has been added to a new or resumed log, its ending is at its size, with nothing unfinished. For as long as those bytes stay as they are, nothing that comes after them can move the ending back into them, or have the file refused.
-- **A reader delivers exactly the intact records of its range,** in order, however its bytes are split into chunks. It doesn't ask for more bytes while those that it has hold another. For `Reader.new`, the range is from the next block boundary on.
-- **`drain` and `recover` pass on those records and no others,** and all of them if they return, however few bytes each read gives. They never succeed, or refuse the file, once a read or another callback has failed.
+- **Finishing a block adds just filler or padding, up to the next boundary,** where the next record starts. No earlier byte changes, and a new or resumed log keeps the same intact records, in the same order.
+- **Reopening an undamaged log never cuts into a finished block.** After you add a record or filler to a new or resumed log, it ends at its size, with nothing unfinished. While those bytes stay undamaged, they're never cut off and the file is never refused, whatever comes after them.
+- **A reader delivers exactly the intact records of its range,** in order, however its bytes are split into chunks. It delivers each as soon as it has the bytes, before it asks for more. For `Reader.new`, the range is from the next block boundary on.
+- **`drain` and `recover` pass on those records and no others,** and all of them if they succeed, however few bytes each read gives.
 - **Writing over one block loses only records that touch it.** Cutting a log short loses none that ends before the cut.
 - **Readers of adjacent ranges deliver each intact record exactly once** between them.
-- **Resuming at an `Ending` is safe, after any number of crashes.** The intact records stay the same, and the next one that's appended can be read. All that's cut off is fragments that don't end a record, followed by zeros, a fragment that's cut short, or up to 10 bytes.
-- **`find_ending` and `recover` give the same ending or refusal,** as does any reader that gives one. contents.stet says which that is.
-- **`read_backward` passes on the intact records that start before its offset, newest first, each once, and no others.** If it returns without being told to stop, it has passed on all of them. After a stop, it passes on no record and reads nothing. It refuses only an unrecognized file.
-- **`find_ending` and `read_backward` ask for no byte from `size` on,** and fail with `FileTooShort` just when a read gives nothing. Once a callback has failed, they don't succeed, refuse the file or call it too short.
-- **No reader says to resume an unrecognized file, or refuses any other.** The same goes for `drain` and `recover`. Such a file has no intact record. Filling it with zeros up to the next boundary makes none, and the next one that's appended can be read.
+- **Resuming at an `Ending` loses no intact record, after any number of crashes.** It brings back no lost one, and the next record that's appended can be read. It cuts off only what looks like an unfinished write: any first and middle fragments at the log's end, and after them zeros, a fragment that's cut short, or up to 10 bytes. Synced records that were wiped to zeros at the log's end look like that too.
+- **`find_ending` and `recover` give the same ending or refusal,** as does any reader that gives one.
+- **`read_backward` passes on the intact records that start before its offset, newest first, each once, and no others.** If it succeeds without being told to stop, it has passed on all of them. After a stop, it passes on no record and reads nothing. It refuses only an unrecognized file.
+- **`find_ending` and `read_backward` ask for no byte from `size` on,** and fail with `FileTooShort` just when a read gives nothing.
+- **A callback's failure is never hidden.** After one, `drain`, `recover`, `find_ending` and `read_backward` don't succeed, refuse the file or call it too short.
+- **No reader says to resume an unrecognized file, or refuses any other.** The same goes for `drain` and `recover`. An unrecognized file has no intact record. If you go on at its next block, as shown above, it still has none until you append one, which can then be read.
 - `Reader.next` always returns and never panics.
-- A reader asks for bytes only when it has less than a block of them unused. After a push, its buffer has at most twice its unused bytes, plus the new ones.
+- A reader asks for bytes only when it has less than a block of them unused. After a push, its buffer has at most twice its unused bytes, plus the new ones. That doesn't count the record that it's putting together, which can be of any size.
 
-The demo takes a lock before it reads its file, and only cuts it or adds to it once `find_ending` has succeeded. It never adds to the file between asking for a cut and a sync that succeeds.
+The demo takes a lock before it reads its file, and only cuts it or adds to it once `find_ending` has succeeded. After a cut, it adds nothing until a sync has succeeded. Where it cuts and what it adds are only tested.
+
+The proofs go by two files that state the format apart from the code. layout.stet says which bytes hold a record or finish a block, and contents.stet says which records are intact and where a log ends. The rules that span several calls are in proved.stet.
 
 The package's claims are also proved in a program that imports it, by `stet prove deps`. slow/importer_proof.sh checks that with an empty cache, since an importer gets neither proofs/found/ nor the search of `--thorough`. The gate doesn't run it, so run it after you change a claim or proved code.
 
 Where the proofs stop:
-- They assume that the bytes which a reader was given don't change while it's in use, and that it's only closed, or given an empty read, at the log's end. See "Following a growing file across a crash".
+- They assume that the bytes which a reader was given don't change while it's in use (see "Following a growing file across a crash"). They also assume that you only close a reader, or give it an empty read, at the log's end, and that any `size` you pass is the whole file's.
 - "Intact" goes by the checksums. Damage that happens to match them would be delivered.
-- The claims on the calls that take callbacks are about `fetch`, `deliver` and `offer`, three one-line helpers that call `read_at` and `on_record`. That those pass their arguments on is only tested.
-- They're about bytes in memory. Storing, syncing and resizing the file are the caller's.
+- The proofs say which records you get, but not that you're told of those that were lost. Skipped ranges are only tested.
+- It's only tested that `drain`, `recover`, `find_ending` and `read_backward` always finish, and don't hang or panic on a ruined log.
+- Those four calls reach your `read_at` and `on_record` through three one-line helpers, `fetch`, `deliver` and `offer`. That the helpers pass their arguments on is only tested.
+- The proofs are about bytes in memory. Storing, syncing and resizing the file are the caller's.
 
 ## What's only tested
 These are tested, mostly on logs that are damaged at random (rules.tests) or crash again and again (crashes.tests). Those tests also try the proved rules, against the records that were really written.

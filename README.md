@@ -203,7 +203,7 @@ The demo takes a lock before it reads its file, and only cuts it or adds to it o
 
 The proofs go by two files that state the format apart from the code. layout.stet says which bytes hold a record or finish a block, and contents.stet says which records are intact and where a log ends. The rules that span several calls are in proved.stet.
 
-The package's claims are also proved in a program that imports it, by `stet prove deps`. slow/importer_proof.sh checks that with an empty cache, since an importer gets neither proofs/found/ nor the search of `--thorough`. The gate doesn't run it, so run it after you change a claim or proved code.
+The package's claims are also proved in a program that imports it, by `stet prove deps`. The gate checks that by test/importer_proof.sh, with an empty cache, since an importer gets neither proofs/found/ nor the search of `--thorough`.
 
 Where the proofs stop:
 - They assume that the bytes which a reader was given don't change while it's in use (see "Following a growing file across a crash"). They also assume that you only close a reader, or give it an empty read, at the log's end, and that any `size` you pass is the whole file's.

@@ -1,15 +1,12 @@
 #!/bin/sh
-# Adds the package to a fresh program, and runs README.md's examples. slow/importer_proof.sh proves
-# it there.
+# Adds the package to a fresh program, and runs README.md's examples. importer_proof.sh proves it
+# there.
 set -e
 
 package=$PWD
 work=$(mktemp -d)
 trap 'rm -rf "$work"' EXIT
 cd "$work"
-
-# This machine's cache would supply the proofs that an importer has to search for.
-export STET_CACHE="$work/cache"
 
 stet new program tool empty > /dev/null
 cd program

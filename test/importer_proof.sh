@@ -1,6 +1,6 @@
 #!/bin/sh
 # Adds the package to a fresh program, and proves it there. An importer gets neither proofs/found/
-# nor the longer search, so the gate's own proof doesn't show this. It takes about a minute.
+# nor the longer search, so the package's own proof doesn't show this.
 set -e
 
 package=$PWD

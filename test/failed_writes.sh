@@ -87,6 +87,40 @@ test "the other programs undo a failed sync too" {
   run_with_last_sync_failing(example)
   expect log_size() == size
 }
+
+// It's clean, or has an unfinished write to cut off, or filler to complete.
+fn save_any_log() {
+  var writer = recordlog.Writer.new(format), bytes = List<u8>()
+  _ = writer.append(edit bytes, "x".repeat(4060))
+  _ = writer.append(edit bytes, "y")
+  writer.finish_block(edit bytes)
+  io.save("orders.log", bytes[..each(4083, 4082, 5000)])
+}
+
+test "whichever change fails, the run fails, and adds no record and costs none" {
+  example = each(1..=3)
+  save_any_log()
+  earlier = records()
+  Disk.failing_changes = [each(0..count_changes(example))]
+  expect not succeeds_in(example)
+  if each(false, true) { Disk.restart(each(0..8)) }
+  expect records() == earlier
+
+  expect succeeds_in(3)
+  Disk.lose_added_bytes()
+  Disk.restart(0)
+  expect records() == earlier + ["paid in full"]
+}
+
+test "a write that only partly fits leaves no record, even after a power cut" {
+  example = each(1..=3)
+  expect succeeds_in(example)
+  earlier = io.read("orders.log")
+  Disk.free_bytes = each(0..[19, 40, 100][example - 1])
+  expect not succeeds_in(example)
+  Disk.restart(each(0..8))
+  expect io.read("orders.log") == earlier
+}
 END
 
 stet test src/examples.tests

@@ -17,6 +17,7 @@ None.
 11. After I finish a block, the next record starts at a block boundary, and no earlier byte has changed.
 12. Finishing blocks changes neither which records I read back nor their order.
 13. Reopening an undamaged log never cuts into a finished block.
+14. An append that failed and was undone leaves none of its records, and never costs me one that's synced before or after it.
 
 ## Other rules
 - A damaged payload loses only its own record. A damaged header loses the rest of its block. A reader doesn't search a block for the next header, since it could then take a record's contents for a record.
@@ -30,7 +31,8 @@ None.
 - A record may be empty.
 - A range is from its start up to, but not including, its end. A record belongs to the range that has the first byte of its first header.
 - A reader that starts after offset 0 and sees no record start gives no position for resuming. Start it earlier.
-- A file that can't be cut can be filled with zeros up to `format.next_boundary(size)`, and resumed there. Its unfinished record is then skipped, or delivered if all that it lacked was zeros.
+- A file that can't be cut can be filled with zeros up to `format.next_boundary(size)`, and resumed there. Its unfinished record is then skipped, or delivered if all that it lacked was zeros. A failed write or sync can't be undone in such a file, so a power cut can lose records that are synced after one.
+- Undoing a failed append doesn't bring back the unfinished write that it had cut off.
 - An unrecognized file is one skip, whose cause is `bad_header`. Only a reader from offset 0 refuses it, so the demo's `read --start 1` exits with 0.
 - A file is judged as it is now. Cutting off an unfinished write that has its only good header leaves it unrecognized until a record is appended, unless all that's left is zeros. So does filling up a torn first header with zeros.
 - Reading backward from an offset is the mirror of `Reader.for_range(format, 0, offset)`. So it gives all of a record that starts before the offset, and the skip that follows that record, even beyond the offset. Before 0 it gives nothing, and refuses no file.

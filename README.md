@@ -9,22 +9,33 @@ import local/recordlog { Format, Writer }
 
 fn main() {
   format = Format {}
-  file = io.open_to_write("orders.log")  // This assumes that there's no other writer.
+  var log = io.open_appender("orders.log")  // Other writers wait until this is dropped.
   ending = recordlog.recover(
     format,
-    (at, edit into) => file.read_at(at, edit into),
+    (at, edit into) => log.file.read_at(at, edit into),
     record => Console.print("{record.offset}: {record.bytes.utf8_lossy()}"),
     skip => Log.line("{skip}"),
   )
 
-  // This cuts off an unfinished write, or fills up a last block that's too damaged to add to.
-  file.resize(ending.resume_at)
-  file.sync()  // Without this, a power cut could bring back what was cut off.
+  // This cuts off an unfinished write.
+  kept = min(ending.resume_at, log.size)
+  log.cut_to(kept)
+  log.sync()  // Without this, a power cut could bring back what was cut off.
 
-  var writer = Writer.new(format, ending.resume_at), bytes = List<u8>()
+  // The zeros, if any, fill up a last block that can't be added to.
+  var bytes = List.filled(ending.resume_at - kept, u8(0))
+  var writer = Writer.new(format, ending.resume_at)
   _ = writer.append(edit bytes, "two teas")
-  file.add(bytes)
-  file.sync()
+
+  {
+    log.add(bytes)
+    log.sync()
+  } catch e {
+    // If these bytes stayed, a power cut could lose records that later runs sync.
+    log.cut_to(kept)
+    log.sync()
+    fail e
+  }
 }
 ```
 
@@ -42,6 +53,15 @@ fn main() {
 | `drain(edit reader, read_at, on_record, on_skip)` | Runs either reader to its end. It returns the `Ending`, or none if this reader can't tell how the log ends. It fails as `recover` does. |
 | `reader.push(offset, bytes)`, `close()`, `next()` | Drive a reader yourself, as for a stream or a growing file. `next` returns `:record`, `:skipped`, `:needs_bytes(offset)`, `:end_of_log`, `:end_of_range` or `:unrecognized`. |
 
+### When a write or a sync fails
+**Undo it, as this page's programs do.** Cut the file back to its size before the records that you haven't yet synced, sync that, and fail. Then start again with a new `Writer`. Use an `io.Appender`, since an `io.File` can't be cut once its sync has failed.
+
+Otherwise some of those records may stay, so trying again repeats them. Worse, what a failed sync should have saved still reads back, and no later sync saves it. Reading the log again shows nothing wrong, so later runs build on those bytes, and **a power cut can then lose records that they synced,** even in a finished block. That loss may look like an unfinished write, with no skip.
+
+**A run that's killed, or whose cut fails too, isn't undone,** here or in the demo. Any of its records may stay, and it has the same risk:
+- If its own sync had failed, a power cut can lose its records and those that later runs sync.
+- If it hadn't synced yet, the next run's first sync saves what it left. If that's the sync that fails, the next run can't tell which bytes were lost, and doesn't cut them off. A power cut can then lose them, and records that later runs sync.
+
 ### Opening a log from its end
 This program finds a log's ending and its last checkpoint, replays from there and appends:
 
@@ -51,15 +71,15 @@ import local/recordlog { Format, Reader, Writer }
 
 fn main() {
   format = Format {}
-  file = io.open_to_write("orders.log")  // This assumes that there's no other writer.
-  size = file.size()
-  ending = recordlog.find_ending(format, size, (at, edit into) => file.read_at(at, edit into))
+  var log = io.open_appender("orders.log")  // Other writers wait until this is dropped.
+  ending =
+    recordlog.find_ending(format, log.size, (at, edit into) => log.file.read_at(at, edit into))
 
   var start: Size = 0  // With no checkpoint, the whole log is replayed.
   recordlog.read_backward(
     format,
-    size,
-    (at, edit into) => file.read_at(at, edit into),
+    log.size,
+    (at, edit into) => log.file.read_at(at, edit into),
     record => {
       if not record.bytes.starts_with("checkpoint") { return :go_on }
       start = record.offset
@@ -72,19 +92,29 @@ fn main() {
   var reader = Reader.for_range(format, start)
   _ = recordlog.drain(
     edit reader,
-    (at, edit into) => file.read_at(at, edit into),
+    (at, edit into) => log.file.read_at(at, edit into),
     record => Console.print("{record.offset}: {record.bytes.utf8_lossy()}"),
     skip => Log.line("{skip}"),
   )
 
-  file.resize(ending.resume_at)
-  file.sync()
+  kept = min(ending.resume_at, log.size)
+  log.cut_to(kept)
+  log.sync()
 
-  var writer = Writer.new(format, ending.resume_at), bytes = List<u8>()
+  var bytes = List.filled(ending.resume_at - kept, u8(0))
+  var writer = Writer.new(format, ending.resume_at)
   _ = writer.append(edit bytes, "two teas")
   _ = writer.append(edit bytes, "checkpoint")
-  file.add(bytes)
-  file.sync()
+
+  {
+    log.add(bytes)
+    log.sync()
+  } catch e {
+    // If these bytes stayed, a power cut could lose records that later runs sync.
+    log.cut_to(kept)
+    log.sync()
+    fail e
+  }
 }
 ```
 
@@ -102,17 +132,27 @@ import local/recordlog { Format, Writer }
 
 fn main() {
   format = Format {}
-  file = io.open_to_write("orders.log")  // This assumes that there's no other writer.
-  size = file.size()
-  ending = recordlog.find_ending(format, size, (at, edit into) => file.read_at(at, edit into))
-  file.resize(ending.resume_at)
-  file.sync()
+  var log = io.open_appender("orders.log")  // Other writers wait until this is dropped.
+  ending =
+    recordlog.find_ending(format, log.size, (at, edit into) => log.file.read_at(at, edit into))
+  kept = min(ending.resume_at, log.size)
+  log.cut_to(kept)
+  log.sync()
 
-  var writer = Writer.new(format, ending.resume_at), bytes = List<u8>()
+  var bytes = List.filled(ending.resume_at - kept, u8(0))
+  var writer = Writer.new(format, ending.resume_at)
   _ = writer.append(edit bytes, "paid in full")
   writer.finish_block(edit bytes)
-  file.add(bytes)
-  file.sync()
+
+  {
+    log.add(bytes)
+    log.sync()
+  } catch e {
+    // If these bytes stayed, a power cut could lose records that later runs sync.
+    log.cut_to(kept)
+    log.sync()
+    fail e
+  }
 }
 ```
 
@@ -132,21 +172,23 @@ If you're sure of the file and its Format, import `Ending` and `Unrecognized` to
 ```stet
   ending = recordlog.recover(
     format,
-    (at, edit into) => file.read_at(at, edit into),
+    (at, edit into) => log.file.read_at(at, edit into),
     record => Console.print("{record.offset}: {record.bytes.utf8_lossy()}"),
     skip => Log.line("{skip}"),
   ) catch Unrecognized(_) {
-    Ending { resume_at: format.next_boundary(file.size()), unfinished_size: 0 }
+    Ending { resume_at: format.next_boundary(log.size), unfinished_size: 0 }
   }
 ```
 
 ### Following a growing file across a crash
 **A reader is no longer valid once the writer cuts the file.** It doesn't notice the cut, since it never asks for a byte twice. It may hold torn bytes that the writer has since replaced. It then loses good records that touch the same blocks as those bytes. It usually reports them as damage, but if the new bytes complete the torn ones, it silently delivers a record that isn't in the log. This applies to any reader that's running at the time, including one in `drain`. Do one of these:
-- Have the writer never cut. After a crash, it fills the file with zeros up to `format.next_boundary(size)`, and resumes there. Readers carry on as they are.
+- Have the writer never cut after a crash. It fills the file with zeros up to `format.next_boundary(size)`, and resumes there. Readers carry on as they are.
 - Stop the readers while the writer cuts, and replace each with `Reader.for_range(format, last.offset + 1)`, where `last` is the last record that it delivered.
 
+Either way, the writer still has to cut off a failed write or sync, or a power cut can lose records that it syncs later (see "When a write or a sync fails"). So give a reader bytes only between appends, as under `file.lock(shared: true)`. Otherwise it may deliver records that are then undone, and miss those that take their place.
+
 ## The demo
-demo/main.stet keeps lines of text in a log. Unlike the examples above, it locks the file and undoes a failed write. `append` finds the ending from the end, so it lists no skipped ranges. It takes turns with `read` and `last`, so don't pipe either into it on the same log. With `--finish-block`, `append` finishes the block before it syncs, even if there were no lines. If it's refused a file, it says why and exits with 1.
+demo/main.stet keeps lines of text in a log. `append` finds the ending from the end, so it lists no skipped ranges. It takes turns with `read` and `last`, so don't pipe either into it on the same log. With `--finish-block`, `append` finishes the block before it syncs, even if there were no lines. If it's refused a file, it says why and exits with 1.
 
     stet build demo/main.stet -o tmp/demo
     printf 'one\ntwo\nthree\n' | tmp/demo append tmp/log
@@ -158,8 +200,6 @@ demo/main.stet keeps lines of text in a log. Unlike the examples above, it locks
     echo four | tmp/demo append tmp/log # removing an unfinished write at 28
     tmp/demo read tmp/log               # one, two, four
     echo five | tmp/demo append tmp/log --finish-block  # the file now has 32,768 bytes
-
-**The demo doesn't survive a failed sync that it can't undo.** It tries twice to cut off what wasn't saved. If both tries fail, or it's killed first, those bytes still read back, so the next append builds on them and succeeds, and a power cut can then lose the records of both.
 
 bench/main.stet times the package in memory. On one core, it read 100-byte records at about 1.6 GB/s and wrote them at 2 GB/s. A reader holds one record in memory, and the bytes that it hasn't used yet. It lets go of used bytes at a later push.
 
@@ -226,7 +266,7 @@ These are tested, mostly on logs that are damaged at random (rules.tests) or cra
 - How much `find_ending` and `read_backward` read, and how far back, including on logs of 1.1 GB and 400 MB. The demo removes an unfinished write of 300 MB in under 32 MB of memory. The memory of `read_backward` was only measured by hand.
 - The four calls that take callbacks finish, and a failure that they pass on is the callback's own.
 - Both ways of following a growing file across a crash.
-- This page's three programs work.
+- This page's three programs work, and undo a failed write or sync on a simulated disk (test/failed_writes.sh).
 - The demo works. It's also tried under simulated kills and power cuts, and on a real file with a record of 128 MiB.
 
 A caller's mistakes are checked at run time, and panic: a range that ends before it starts, a push at the wrong offset or after `close`, a count from `read_at` that's outside its buffer, and a log of more than 2^56 bytes.

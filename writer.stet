@@ -17,7 +17,12 @@ pub type Writer {
 pub fn Writer.new(format: Format, position: Size = 0) -> Writer { Writer { format, position } }
 
 // Adds a record's bytes to the end of `out`, and returns the offset in the log where the record
-// starts. If storing those bytes fails, read the log again to learn where to resume.
+// starts.
+//
+// If writing or syncing those bytes fails, cut off all that you added since the last good sync,
+// sync the cut, and start again with a new Writer. Otherwise some of those records may stay. And
+// what a failed sync lost still reads back, so a power cut could lose later records that were
+// synced. README.md shows how.
 pub fn Writer.append(edit self, edit out: List<u8>, record: [u8]) -> Size {
   // The output is padding, if the block is too full for a fragment, and then the record.
   spec room = (old @format).room_at(old @position)
@@ -69,7 +74,8 @@ pub fn Writer.append(edit self, edit out: List<u8>, record: [u8]) -> Size {
 }
 
 // Adds filler to the end of `out`, up to the next block boundary, so that no later record shares a
-// block with the earlier ones. At a boundary, it adds nothing.
+// block with the earlier ones. At a boundary, it adds nothing. If storing the filler fails, undo
+// that as for `append`.
 pub fn Writer.finish_block(edit self, edit out: List<u8>) {
   claim layout.finishes_block(@format, old @position, out[old out.size..])
   claim out[..old out.size] == old out and @position == old @position + out.size - old out.size

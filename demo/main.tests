@@ -157,6 +157,42 @@ test "a failed sync is undone, even if the first try at that fails" with scenari
   })
 }
 
+fn stored_records() -> List<List<u8>> {
+  file = io.open("log")
+  var records = List<List<u8>>()
+  _ = recordlog.recover(
+    format,
+    (at, edit into) => file.read_at(at, edit into),
+    record => records.push(record.bytes),
+    skip => panic("{skip}"),
+  )
+
+  records
+}
+
+// Returns whether the append succeeded.
+fn append_input(input: [u8], finish_block: Bool = false) -> Bool {
+  with Stdin = FakeStdin.new(input) {
+    append("log", Append { finish_block }) catch _ { return false }
+  }
+
+  true
+}
+
+test "an append that ran out of room costs no record that's synced later"
+    with Fs, Disk, FileInfo, FileControl = FakeDisk.new() {
+  expect append_input("one\n")
+  Disk.max_file_size = 1_500_000
+  expect not append_input("{"x".repeat(1_100_000)}\n".repeat(3))
+
+  Disk.max_file_size = 1 << 30
+  Disk.failing_syncs = 1
+  expect not append_input("")
+  expect append_input("paid\n", finish_block: true)
+  Disk.restart(0)
+  expect stored_records().map(record => record.utf8_lossy()) == ["one", "paid"]
+}
+
 // The first fragments of any two of these lines have the same CRC-32C.
 fn line_with_checked_title(title: Str) -> List<u8> {
   concat([title, crc.crc32c(0, title).le_bytes(), "x".repeat(33_000), title])

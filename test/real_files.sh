@@ -50,6 +50,18 @@ test "$(cat kilobytes)" -lt 31250
 echo 'removing an unfinished write at 14' | cmp - errors
 test "$(./demo read log | tr '\n' ' ')" = 'one two '
 
+echo "An append that runs out of room leaves none of its lines, so it can be tried again."
+rm log
+echo one | ./demo append log
+cp log earlier
+status=0
+seq 1 1000000 | (ulimit -f 6000; ./demo append log 2> errors) || status=$?  # 3,072,000 bytes.
+test "$status" -eq 1
+cmp earlier log
+seq 1 1000000 | ./demo append log
+./demo read log > found
+{ echo one; seq 1 1000000; } | cmp - found
+
 echo "A large file that isn't a log is refused, and stays as it was."
 cp lines notes
 for command in append read last; do

@@ -70,7 +70,22 @@ fn sync_or_undo(edit log: io.Appender) {
   }
 }
 
+spec fn has_tried_to_undo() -> Bool {
+  io.Appender.cut_to called
+    and after io.Appender.cut_to(_, _) returned _ { io.Appender.sync called }
+}
+
 fn append(path: Path, options: Append) {
+  // If it fails, it cuts the file back to where it began adding, and syncs that cut.
+  claim if fails {
+    after io.Appender.add(_, _) returned _ { has_tried_to_undo() }
+  }
+
+  claim after io.Appender.add(_, _) failed _ { has_tried_to_undo() }
+  claim before io.Appender.cut_to(_, size) {
+    every io.Appender.cut_to(_, earlier) returned _ { size == earlier }
+  }
+
   var log = io.open_appender(path)  // Other writers wait until this is dropped.
   ending =
     recordlog.find_ending(format, log.size, (at, edit into) => log.file.read_at(at, edit into))

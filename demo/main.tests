@@ -193,6 +193,54 @@ test "an append that ran out of room costs no record that's synced later"
   expect stored_records().map(record => record.utf8_lossy()) == ["one", "paid"]
 }
 
+// The input takes more than one batch, and its short lines are whole in the first.
+fn two_batches() -> Text { "a\n{"x".repeat(batch_size)}\nb\n" }
+
+// The log is clean, or has an unfinished write to cut off, or filler to complete.
+fn save_any_log() {
+  var writer = Writer.new(format), bytes = List<u8>()
+  for record in ["one", "two"] { _ = writer.append(edit bytes, record) }
+  writer.finish_block(edit bytes)
+  io.save("log", bytes[..each(28, 27, 100)])
+}
+
+fn expect_undone(earlier: List<List<u8>>, cut_power: fn()) {
+  if each(false, true) { cut_power() }
+  expect stored_records() == earlier
+
+  expect append_input("paid\n")
+  cut_power()
+  expect stored_records() == earlier + [copy "paid".bytes]
+}
+
+test "whichever call to the disk fails, a failed append adds no record and costs none"
+    with Fs, Disk, FileInfo, FileControl = FakeDisk.new() {
+  save_any_log()
+  earlier = stored_records()
+  Disk.failing_calls = [each(0..40)]
+  if append_input(two_batches(), finish_block: true) {
+    Disk.failing_calls = []
+    Disk.restart(0)
+    expect stored_records().size == earlier.size + 3
+  } else {
+    expect_undone(earlier, () => Disk.restart(1))
+  }
+}
+
+test "so does one whose input fails, however much of it came"
+    with Fs, Disk, FileInfo, FileControl = FakeDisk.new(), Stdin = FakeStdin.new("") {
+  save_any_log()
+  earlier = stored_records()
+  input = two_batches()
+  for chunk in input.bytes[..each(0, 2, input.size - 1, input.size)].chunks(65_536) {
+    Stdin.read.answer_next(:ok(copy chunk))
+  }
+
+  Stdin.read.answer_next(:failed(:other))
+  expect append("log", Append { finish_block: false }) fails io.Error { path: "standard input", .. }
+  expect_undone(earlier, () => Disk.restart(1))
+}
+
 // The first fragments of any two of these lines have the same CRC-32C.
 fn line_with_checked_title(title: Str) -> List<u8> {
   concat([title, crc.crc32c(0, title).le_bytes(), "x".repeat(33_000), title])

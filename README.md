@@ -190,6 +190,8 @@ Either way, the writer still has to cut off a failed write or sync, or a power c
 ## The demo
 demo/main.stet keeps lines of text in a log. `append` finds the ending from the end, so it lists no skipped ranges. It takes turns with `read` and `last`, so don't pipe either into it on the same log. With `--finish-block`, `append` finishes the block before it syncs, even if there were no lines. If it's refused a file, it says why and exits with 1.
 
+**An `append` that fails leaves just the records that the log had before,** whether it failed to write, to sync or to read its input, so you can run it again. It then exits with 1. If it's killed, or says that it couldn't undo the append, see the limit under "When a write or a sync fails". **It holds its lock, and acknowledges nothing, until its input ends,** so it doesn't suit `tail -f`. Only exit code 0 says that the lines are stored. It holds one line and about 1 MiB of earlier ones in memory.
+
     stet build demo/main.stet -o tmp/demo
     printf 'one\ntwo\nthree\n' | tmp/demo append tmp/log
     tmp/demo read tmp/log --end 20      # one, two
@@ -239,7 +241,7 @@ For every block size, and every log of up to 2^48 bytes, however ruined:
 - `Reader.next` always returns and never panics.
 - A reader asks for bytes only when it has less than a block of them unused. After a push, its buffer has at most twice its unused bytes, plus the new ones. That doesn't count the record that it's putting together, which can be of any size.
 
-The demo takes a lock before it reads its file, and only cuts it or adds to it once `find_ending` has succeeded. After a cut, it adds nothing until a sync has succeeded. Where it cuts and what it adds are only tested.
+The demo takes a lock before it reads its file, and only cuts it or adds to it once `find_ending` has succeeded. After a cut, it adds nothing until a sync has succeeded. If an `append` succeeds, it has synced all that it added. If it fails after it has begun adding, it tries to cut the file back to the size that it first cut it to, and to sync that. Where that first cut is, and what it adds, are only tested.
 
 The proofs go by two files that state the format apart from the code. layout.stet says which bytes hold a record or finish a block, and contents.stet says which records are intact and where a log ends. The rules that span several calls are in proved.stet.
 
@@ -267,6 +269,6 @@ These are tested, mostly on logs that are damaged at random (rules.tests) or cra
 - The four calls that take callbacks finish, and a failure that they pass on is the callback's own.
 - Both ways of following a growing file across a crash.
 - This page's three programs work, and undo a failed write or sync on a simulated disk (test/failed_writes.sh).
-- The demo works. It's also tried under simulated kills and power cuts, and on a real file with a record of 128 MiB.
+- The demo works. It's also tried under simulated kills, power cuts, failing disks and failing input, and on a real file with a record of 128 MiB.
 
 A caller's mistakes are checked at run time, and panic: a range that ends before it starts, a push at the wrong offset or after `close`, a count from `read_at` that's outside its buffer, and a log of more than 2^56 bytes.

@@ -34,7 +34,10 @@ claim before io.Appender.add(_, _) {
   io.Appender.sync returned _ and io.Appender.sync never failed
 }
 
-claim before io.Appender.cut_to(_, _) { not io.Appender.sync called or io.Appender.sync failed }
+claim before io.Appender.add(_, _) {
+  io.Appender.cut_to never failed
+    and after io.Appender.cut_to(_, _) returned _ { io.Appender.sync returned _ }
+}
 
 // A file is only changed once its ending as a log has been found.
 claim before io.Appender.cut_to(_, _) { recordlog.find_ending returned _ }
@@ -61,21 +64,18 @@ const batch_size = 1 << 20
 
 fn warn(skip: Skip) { io.print_error("{skip}") }
 
-// What a failed sync lost still reads back, and the next run would build on it. The Appender tries
-// once to cut that off, and this tries again.
-fn sync_or_undo(edit log: io.Appender) {
-  log.sync() catch e {
-    log.cut_to(log.synced_size)
-    fail e
-  }
-}
-
 spec fn has_tried_to_undo() -> Bool {
   io.Appender.cut_to called
     and after io.Appender.cut_to(_, _) returned _ { io.Appender.sync called }
 }
 
 fn append(path: Path, options: Append) {
+  // If it succeeds, all that it added is synced, and none of that was cut off.
+  claim if succeeds {
+    io.Appender.cut_to.calls.size == 1
+      and after io.Appender.add(_, _) returned _ { io.Appender.sync returned _ }
+  }
+
   // If it fails, it cuts the file back to where it began adding, and syncs that cut.
   claim if fails {
     after io.Appender.add(_, _) returned _ { has_tried_to_undo() }
@@ -93,12 +93,26 @@ fn append(path: Path, options: Append) {
     io.print_error("removing an unfinished write at {ending.resume_at}")
   }
 
-  // This syncs even if there's nothing to cut, in case the last run was killed just after its cut.
-  log.cut_to(min(ending.resume_at, log.size))
-  sync_or_undo(edit log)
-  log.add(List.filled(ending.resume_at - log.size, u8(0)))
+  kept = min(ending.resume_at, log.size)
+  log.cut_to(kept)
 
-  var writer = Writer.new(format, ending.resume_at), batch = List<u8>()
+  {
+    // This syncs even if there was nothing to cut, in case the last run was killed after its cut.
+    log.sync()
+    log.add(List.filled(ending.resume_at - kept, u8(0)))
+    add_lines(edit log, options)
+    log.sync()
+  } catch e {
+    undo(edit log, kept) catch problem {
+      io.print_error("couldn't undo the append, so some of its lines may stay: {problem}")
+    }
+
+    fail e
+  }
+}
+
+fn add_lines(edit log: io.Appender, options: Append) {
+  var writer = Writer.new(format, log.size), batch = List<u8>()
   io.each_stdin_line(line => {
     _ = writer.append(edit batch, line)
     if batch.size >= batch_size {
@@ -109,7 +123,13 @@ fn append(path: Path, options: Append) {
 
   if options.finish_block { writer.finish_block(edit batch) }
   log.add(batch)
-  sync_or_undo(edit log)
+}
+
+// The next run would build on any bytes that stayed, even those that a failed sync has lost. The
+// Appender only removes the last write if that fails, and tries just once after a failed sync.
+fn undo(edit log: io.Appender, size: Size) {
+  log.cut_to(size)
+  log.sync()  // Without this, a power cut could bring the lines back.
 }
 
 fn open_to_read(path: Path) -> io.File {

@@ -241,6 +241,14 @@ test "so does one whose input fails, however much of it came"
   expect_undone(earlier, () => Disk.restart(1))
 }
 
+test "an append says so if it can't be undone" with scenarios {
+  with_log(_ => {
+    scenarios.set_disk_fault(:error_after(2), checks_next_run: false)
+    failed = run_command("append log", input: "four\n")
+    expect failed.exit_code == 1 and failed.stderr.starts_with("couldn't undo the append")
+  })
+}
+
 // The first fragments of any two of these lines have the same CRC-32C.
 fn line_with_checked_title(title: Str) -> List<u8> {
   concat([title, crc.crc32c(0, title).le_bytes(), "x".repeat(33_000), title])

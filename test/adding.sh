@@ -49,3 +49,15 @@ test "$(wc -c < orders.log)" -eq 65536
 use_example 1
 stet run > printed
 tail -n 1 printed | grep -qx '32768: paid in full'
+
+echo "Each program refuses the log that the demo makes from the line 'one', and leaves it alone."
+printf '\223\351\350\30\366\241\10$\3\0\1one' > other.log
+for example in 1 2 3; do
+  use_example "$example"
+  cp other.log orders.log
+  status=0
+  stet run > printed 2> errors || status=$?
+  test "$status" -eq 1
+  grep -q 'no header checks out' errors
+  cmp other.log orders.log
+done

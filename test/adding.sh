@@ -21,6 +21,9 @@ use_example() {
   ' "$package/README.md" > src/main.stet
 }
 
+echo "Every Format that README.md's code makes has an id other than the default."
+test -z "$(sed -n '/^```stet/,/^```$/p' "$package/README.md" | grep 'Format {' | grep -v 'log_id: [1-9]')"
+
 sed -i '/^limits /a\  may edit orders.log' package.stet
 use_example 1
 stet run > printed

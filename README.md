@@ -8,7 +8,7 @@ import io
 import local/recordlog { Format, Writer }
 
 fn main() {
-  format = Format {}
+  format = Format { log_id: 4021 }  // Give each log its own id, and keep it.
   var log = io.open_appender("orders.log")  // Other writers wait until this is dropped.
   ending = recordlog.recover(
     format,
@@ -53,6 +53,11 @@ fn main() {
 | `drain(edit reader, read_at, on_record, on_skip)` | Runs either reader to its end. It returns the `Ending`, or none if this reader can't tell how the log ends. It fails as `recover` does. |
 | `reader.push(offset, bytes)`, `close()`, `next()` | Drive a reader yourself, as for a stream or a growing file. `next` returns `:record`, `:skipped`, `:needs_bytes(offset)`, `:end_of_log`, `:end_of_range` or `:unrecognized`. |
 
+### Give each log its own id
+Choose a different `log_id` for each log, and keep it for as long as you keep the log. The file doesn't store it, and is refused with any other. So a log that you wrote with the default id, 0, has to stay at 0. The demo's logs all have that id.
+
+**Logs with the same settings accept each other's blocks at the same offset.** If a bad restore puts one's block in the other, you're given its records in place of your own, with no skip. With different ids, that block is skipped as `bad_header`.
+
 ### When a write or a sync fails
 **Undo it, as this page's programs do.** Cut the file back to its size before the records that you haven't yet synced, sync that, and fail. Then start again with a new `Writer`. Use an `io.Appender`, since an `io.File` can't be cut once its sync has failed.
 
@@ -70,7 +75,7 @@ import io
 import local/recordlog { Format, Reader, Writer }
 
 fn main() {
-  format = Format {}
+  format = Format { log_id: 4021 }  // Give each log its own id, and keep it.
   var log = io.open_appender("orders.log")  // Other writers wait until this is dropped.
   ending =
     recordlog.find_ending(format, log.size, (at, edit into) => log.file.read_at(at, edit into))
@@ -131,7 +136,7 @@ import io
 import local/recordlog { Format, Writer }
 
 fn main() {
-  format = Format {}
+  format = Format { log_id: 4021 }  // Give each log its own id, and keep it.
   var log = io.open_appender("orders.log")  // Other writers wait until this is dropped.
   ending =
     recordlog.find_ending(format, log.size, (at, edit into) => log.file.read_at(at, edit into))

@@ -9,7 +9,8 @@ pub type BlockSize = Int where 16 <= it <= 65_536 and it.is_power_of_two()
 pub data Format {
   block_size: BlockSize = 32_768,
 
-  // Logs with different ids reject each other's bytes, such as those left behind in a reused file.
+  // Give each log its own, and keep it. Logs with different ids reject each other's bytes, such as
+  // those left in a reused file. With the same Format, they accept each other's at the same offset.
   log_id: u32 = 0,
 }
 

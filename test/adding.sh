@@ -64,3 +64,20 @@ for example in 1 2 3; do
   grep -q 'no header checks out' errors
   cmp other.log orders.log
 done
+
+echo "The second program opens a log with an unfinished write of 300 MB in under 32 MB of memory."
+use_example 3
+sed -i -e 's/"paid in full"/"one"/' \
+  -e 's/writer.finish_block(edit bytes)/_ = writer.append(edit bytes, "x".repeat(400_000_000))/' \
+  src/main.stet
+stet build -o write_long_record > /dev/null
+use_example 2
+stet build -o second > /dev/null
+rm orders.log
+./write_long_record
+truncate -s 300000000 orders.log
+/usr/bin/time -f %M -o kilobytes ./second > printed 2> errors
+test "$(cat kilobytes)" -lt 31250
+echo '0: one' | cmp - printed
+test ! -s errors
+test "$(wc -c < orders.log)" -eq 54

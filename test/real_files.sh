@@ -41,10 +41,16 @@ grep -q 'unfinished write' errors
 { seq 1 1000000; echo resumed; } | cmp - found
 test ! -s errors
 
-echo "Removing an unfinished write of 300 MB takes under 32 MB of memory."
+echo "Reading back from an unfinished write of 300 MB takes under 32 MB of memory."
 rm log
 { echo one; head -c 400000000 /dev/zero | tr '\0' x; echo; } | ./demo append log
 truncate -s 300000000 log
+/usr/bin/time -f %M -o kilobytes ./demo last log --count 1 > found 2> errors
+test "$(cat kilobytes)" -lt 31250
+echo one | cmp - found
+test ! -s errors
+
+echo "So does removing it."
 echo two | /usr/bin/time -f %M -o kilobytes ./demo append log 2> errors
 test "$(cat kilobytes)" -lt 31250
 echo 'removing an unfinished write at 14' | cmp - errors

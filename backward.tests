@@ -1,6 +1,6 @@
 // Reads logs backward. What to expect comes from a reader that goes forward from offset 0.
 
-import ./helpers { Unreadable, copy_some, events_of, one_two_three, small, write_all }
+import ./helpers { Unreadable, copy_some, events_of, one_two_three, read_log, small, write_all }
 import ./recordlog { Cause, Event, FileTooShort, Format, Reader, Record, Skip, Unrecognized }
 import ./rules { for_each_sample }
 import ./samples {
@@ -169,6 +169,18 @@ test "so does a long one, of which no more than twice its size is read" (seed: u
       source.total = 0
       expect source.backward(format, before) == forward_in_reverse(format, source.log(), before)
       expect source.total <= 2 * source.size
+    }
+  })
+}
+
+// This is how README.md avoids holding an unfinished write.
+test "reading only up to the ending misses no record or skip" (seed: u64) {
+  for_each_long_sample(seed, (format, edit source, edit rng) => {
+    ending = read_log(format, source.log()).ending else return
+    for before in [Size.largest(), random_offset(edit rng, source.size)] {
+      all = forward_in_reverse(format, source.log(), before)
+      expect source.backward(format, min(before, ending.resume_at)) == all
+      expect forward_in_reverse(format, source.log(), min(before, ending.resume_at)) == all
     }
   })
 }

@@ -2,7 +2,7 @@
 
 import cli
 import io
-import recordlog { Format, Reader, Skip, Writer }
+import recordlog { Format, Reader, Skip, Unrecognized, Writer }
 
 // Keeps lines of text in a record log.
 type Command =
@@ -46,6 +46,12 @@ claim before io.Appender.add(_, _) { recordlog.find_ending returned _ }
 // A log is only read under a lock, so no other run can cut it meanwhile.
 claim before io.File.read_at(_, _, _) { io.File.lock returned _ or io.open_appender returned _ }
 claim before io.File.size(_) { io.File.lock returned _ }
+
+// Reading backward holds any unfinished write that it meets, so it starts no later than an ending.
+claim before recordlog.read_backward(before: offset) {
+  recordlog.find_ending failed
+    or any recordlog.find_ending returned ending { offset <= ending.resume_at }
+}
 
 // No other call reads, changes or unlocks a log.
 claim never uses files except [

@@ -46,6 +46,46 @@ test "last reports only the skips that it passes" with scenarios {
   })
 }
 
+// Returns what `last` would print if it read backward from `before` itself.
+fn plain_last(log: [u8], before: Size) -> CommandResult {
+  var stdout = "", stderr = ""
+  recordlog.read_backward(
+    format,
+    log.size,
+    (at, edit into) => {
+      into.copy_from(log[at..at + into.size])
+      into.size
+    },
+    record => {
+      stdout += "{record.bytes.utf8_lossy()}\n"
+      :go_on
+    },
+    skip => stderr.add("{skip}\n"),
+    before,
+  ) catch Unrecognized(refusal) {
+    return CommandResult { exit_code: 1, stdout, stderr: "{stderr}error: {refusal}\n" }
+  }
+
+  CommandResult { stdout, stderr }
+}
+
+test "last prints what reading backward gives, however the log is torn or wiped" with scenarios {
+  var writer = Writer.new(format), log = List<u8>()
+  for record in ["one", "x".repeat(70_000), "two", "y".repeat(100_000)] {
+    _ = writer.append(edit log, record)
+  }
+
+  (start, end) = each((0, 0), (0, 1), (0, 65_536), (14, 32_768), (70_061, 98_304), (99_000, 99_001))
+  log[start..end].fill(0)
+  log.truncate(each(5, 20, 70_061, 98_310, 150_000, log.size))
+  scenarios.run(main, autostart: false, () => {
+    write_file("log", log)
+    for before in [0, 1, 14, 15, 70_047, 70_061, 70_062, 140_000, 1_000_000] {
+      expect run_command("last log --before {before}") == plain_last(log, before)
+    }
+  })
+}
+
 test "an unfinished write is reported, and then written over" with scenarios {
   with_log(bytes => {
     write_file("log", bytes[..42])

@@ -45,10 +45,12 @@ echo "Reading back from an unfinished write of 300 MB takes under 32 MB of memor
 rm log
 { echo one; head -c 400000000 /dev/zero | tr '\0' x; echo; } | ./demo append log
 truncate -s 300000000 log
-/usr/bin/time -f %M -o kilobytes ./demo last log --count 1 > found 2> errors
-test "$(cat kilobytes)" -lt 31250
-echo one | cmp - found
-test ! -s errors
+for option in --count=1 --count=10 --before=14 --before=15 --before=32768 --before=299999999; do
+  /usr/bin/time -f %M -o kilobytes ./demo last log "$option" > found 2> errors
+  test "$(cat kilobytes)" -lt 31250
+  echo one | cmp - found
+  test ! -s errors
+done
 
 echo "So does removing it."
 echo two | /usr/bin/time -f %M -o kilobytes ./demo append log 2> errors

@@ -91,10 +91,11 @@ fn main() {
       :stop
     },
     _ => {},  // The replay reports the same skips.
+    before: ending.resume_at,  // Otherwise it would hold all of an unfinished write in memory.
   )
 
-  // The checkpoint comes first, and then what follows it.
-  var reader = Reader.for_range(format, start)
+  // The checkpoint comes first, and then what follows it. This stops at an unfinished write too.
+  var reader = Reader.for_range(format, start, ending.resume_at)
   _ = recordlog.drain(
     edit reader,
     (at, edit into) => log.file.read_at(at, edit into),
@@ -126,6 +127,7 @@ fn main() {
 - **Finding the ending doesn't check earlier records,** or even the last one, and reports no damage. To check a log, use `recover`.
 - `find_ending` reads nothing more than 64 KiB before the end of the last intact record. If there's none, it may read everything. Its memory doesn't grow with the log or its records.
 - `read_backward` gives the records and skips of `Reader.for_range(format, 0, before)` in reverse, and refuses a file when that reader would, after the skip. An unfinished write is neither delivered nor skipped. When it gives you a record, it has read nothing more than 64 KiB before that record's start. It holds the records that start in one stretch of 64 KiB, finished or not.
+- **To avoid holding an unfinished write in memory, find the ending first, and read only up to `resume_at`,** as above. Pass that as `before`, or as a range's end, and you get the same records and skips. `recover`, and so the first program, does hold such a write. Any reader also holds a damaged record as far as its damage, even if a power cut caused that.
 - Neither reads any byte more than twice, or any from `size` on. If a read before that gives nothing, they fail with `FileTooShort`. Don't cut the file while either is running.
 
 ### Finishing a block
@@ -193,7 +195,7 @@ If you're sure of the file and its Format, import `Ending` and `Unrecognized` to
 Either way, the writer still has to cut off a failed write or sync, or a power cut can lose records that it syncs later (see "When a write or a sync fails"). So give a reader bytes only between appends, as under `file.lock(shared: true)`. Otherwise it may deliver records that are then undone, and miss those that take their place.
 
 ## The demo
-demo/main.stet keeps lines of text in a log. `append` finds the ending from the end, so it lists no skipped ranges. It takes turns with `read` and `last`, so don't pipe either into it on the same log. With `--finish-block`, `append` finishes the block before it syncs, even if there were no lines. If it's refused a file, it says why and exits with 1.
+demo/main.stet keeps lines of text in a log. `append` finds the ending from the end, so it lists no skipped ranges. Neither it nor `last` holds an unfinished write in memory, though `read` does. `append` takes turns with `read` and `last`, so don't pipe either into it on the same log. With `--finish-block`, `append` finishes the block before it syncs, even if there were no lines. If it's refused a file, it says why and exits with 1.
 
 **An `append` that fails leaves just the records that the log had before,** whether it failed to write, to sync or to read its input, so you can run it again. It then exits with 1. If it's killed, or says that it couldn't undo the append, see the limit under "When a write or a sync fails". **It holds its lock, and acknowledges nothing, until its input ends,** so it doesn't suit `tail -f`. Only exit code 0 says that the lines are stored. It holds one line and about 1 MiB of earlier ones in memory.
 
@@ -270,7 +272,8 @@ These are tested, mostly on logs that are damaged at random (rules.tests) or cra
 - Which reader gives the ending or the refusal. Readers of adjacent ranges report, between them, just the skipped ranges and ending that one reader would, apart from `unreadable_start`.
 - Any one reader accounts for each record that was written in its range, as delivered, skipped or unfinished.
 - `read_backward` gives a forward reader's skips, in their places among the records, and refuses whenever that reader would.
-- How much `find_ending` and `read_backward` read, and how far back, including on logs of 1.1 GB and 400 MB. The demo removes an unfinished write of 300 MB in under 32 MB of memory. The memory of `read_backward` was only measured by hand.
+- How much `find_ending` and `read_backward` read, and how far back, including on logs of 1.1 GB and 400 MB. With an unfinished write of 300 MB, the demo's `append` and `last` and this page's second program each take under 32 MB of memory. Otherwise the memory of `read_backward` was only measured by hand.
+- Reading only up to `resume_at` misses no record or skip.
 - The four calls that take callbacks finish, and a failure that they pass on is the callback's own.
 - Both ways of following a growing file across a crash.
 - This page's three programs work, and undo a failed write or sync on a simulated disk (test/failed_writes.sh).

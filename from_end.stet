@@ -57,7 +57,8 @@ pub fn find_ending<E>(
 // Passes on the records that start before `before`, newest first, until `on_record` says to stop.
 // They and the skipped ranges are those of `Reader.for_range(format, 0, before)` in reverse, and it
 // refuses a file when that reader would. It has read nothing more than 64 KiB before a record that
-// it passes on. `size` and `read_at` are as for `find_ending`.
+// it passes on. `size` and `read_at` are as for `find_ending`. It holds all of an unfinished write
+// in memory, unless `before` is at most the ending's `resume_at`.
 pub fn read_backward<E>(
   format: Format,
   size: Size,

@@ -164,15 +164,39 @@ fn print_records(path: Path, range: Range) {
   })
 }
 
+// Returns where a log of the file's first `size` bytes ends. An unrecognized file has no
+// unfinished write, and is left for `read_backward` to skip and refuse.
+fn ending_within(file: io.File, size: Size) -> Size {
+  ending = recordlog.find_ending(
+    format,
+    size,
+    (at, edit into) => file.read_at(at, edit into),
+  ) catch Unrecognized(_) {
+    return Size.largest()
+  }
+
+  ending.resume_at
+}
+
+// Returns `before`, or the start of an unfinished write if that's earlier.
+fn before_unfinished_write(file: io.File, size: Size, before: Size) -> Size {
+  // An earlier write would be unfinished nearby too, so paging back needn't read all of one again.
+  nearby = before + format.block_size
+  if nearby < size and before <= ending_within(file, nearby) { return before }
+  min(before, ending_within(file, size))
+}
+
 fn print_last(path: Path, page: Page) {
   file = open_to_read(path)
   if page.count == 0 { return }
 
+  size = file.size()
+  before = before_unfinished_write(file, size, page.before else Size.largest())
   var left: Int = page.count
   io.with_stdout(print => {
     recordlog.read_backward(
       format,
-      file.size(),
+      size,
       (at, edit into) => file.read_at(at, edit into),
       record => {
         print(record.bytes)
@@ -181,7 +205,7 @@ fn print_last(path: Path, page: Page) {
         if left > 0 { :go_on } else { :stop }
       },
       warn,
-      before: page.before else Size.largest(),
+      before,
     )
   })
 }

@@ -86,6 +86,15 @@ test "last prints what reading backward gives, however the log is torn or wiped"
   })
 }
 
+test "paging back reads little of an unfinished write that's later"
+    with Fs, Disk, FileInfo, FileControl = FakeDisk.new() {
+  var writer = Writer.new(format), log = List<u8>()
+  for record in ["one", "x".repeat(1_000_000)] { _ = writer.append(edit log, record) }
+  io.save("log", log[..900_000])
+  expect before_unfinished_write(io.open("log"), 900_000, 14) == 14
+  expect Disk.read_at.calls.size <= 2
+}
+
 test "an unfinished write is reported, and then written over" with scenarios {
   with_log(bytes => {
     write_file("log", bytes[..42])

@@ -21,6 +21,16 @@ test "a log is read whole, or in ranges" with scenarios {
   })
 }
 
+test "a line keeps its CR and its byte order mark" with scenarios {
+  scenarios.run(main, autostart: false, () => {
+    input = "\u{feff}a\r\n\r\nb"
+    expect run_command("append log", input) == CommandResult {}
+    expect run_command("read log") == CommandResult { stdout: "{input}\n" }
+    expect run_command("last log") == CommandResult { stdout: "b\n\r\n\u{feff}a\r\n" }
+    expect stored_log().size == 40
+  })
+}
+
 test "the last records are printed newest first, ten unless a count is given" with scenarios {
   with_log(_ => {
     expect run_command("last log") == CommandResult { stdout: "three\ntwo\none\n" }

@@ -238,6 +238,26 @@ fn append_input(input: [u8], finish_block: Bool = false) -> Bool {
   true
 }
 
+type InputPart = lf | cr | byte_order_mark | byte(u8)
+
+test "the records are every byte of the input but its LFs" (parts: List<InputPart>)
+    with Fs, Disk, FileInfo, FileControl = FakeDisk.new() {
+  var input = List<u8>()
+  for part in parts {
+    match part {
+      :lf => input.push('\n')
+      :cr => input.push('\r')
+      :byte_order_mark => input.extend("\u{feff}")
+      :byte(byte) => input.push(byte)
+    }
+  }
+
+  var lines = input.split('\n').map(line => copy line)
+  if lines.last() is some([]) { _ = lines.pop() }
+  expect append_input(input)
+  expect stored_records() == lines
+}
+
 test "an append that ran out of room costs no record that's synced later"
     with Fs, Disk, FileInfo, FileControl = FakeDisk.new() {
   expect append_input("one\n")

@@ -70,6 +70,13 @@ seq 1 1000000 | ./demo append log
 ./demo read log > found
 { echo one; seq 1 1000000; } | cmp - found
 
+echo "Any bytes read back, and 100 MB of them are appended in under 32 MB of memory."
+rm log
+{ head -c 100000000 /dev/urandom; echo; } > bytes
+/usr/bin/time -f %M -o kilobytes ./demo append log < bytes
+test "$(cat kilobytes)" -lt 31250
+./demo read log | cmp - bytes
+
 echo "A large file that isn't a log is refused, and stays as it was."
 cp lines notes
 for command in append read last; do

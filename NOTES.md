@@ -4,7 +4,7 @@
 None.
 
 ## Rules that must always hold
-1. What I append is what I read back, whatever its size, and no fragment crosses a block boundary.
+1. What I append is what I read back, byte for byte and whatever its size, in the demo too. No fragment crosses a block boundary.
 2. I'm never given a record that's damaged, incomplete or pieced together from different records, even if they hold checksums of their own.
 3. Damage to one block costs me only records that touch that block, and I'm told which bytes were skipped, even if I read just one range.
 4. Readers of adjacent byte ranges deliver each intact record exactly once between them.

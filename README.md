@@ -195,9 +195,9 @@ If you're sure of the file and its Format, import `Ending` and `Unrecognized` to
 Either way, the writer still has to cut off a failed write or sync, or a power cut can lose records that it syncs later (see "When a write or a sync fails"). So give a reader bytes only between appends, as under `file.lock(shared: true)`. Otherwise it may deliver records that are then undone, and miss those that take their place.
 
 ## The demo
-demo/main.stet keeps lines of text in a log. `append` finds the ending from the end, so it lists no skipped ranges. Neither it nor `last` holds an unfinished write in memory, though `read` does. `append` takes turns with `read` and `last`, so don't pipe either into it on the same log. With `--finish-block`, `append` finishes the block before it syncs, even if there were no lines. If it's refused a file, it says why and exits with 1.
+demo/main.stet keeps lines of text in a log. A record is every byte of its line but the LF, and a last line without an LF is a record too. `append` finds the ending from the end, so it lists no skipped ranges. Neither it nor `last` holds an unfinished write in memory, though `read` does. `append` takes turns with `read` and `last`, so don't pipe either into it on the same log. With `--finish-block`, `append` finishes the block before it syncs, even if there were no lines. If it's refused a file, it says why and exits with 1.
 
-**An `append` that fails leaves just the records that the log had before,** whether it failed to write, to sync or to read its input, so you can run it again. It then exits with 1. If it's killed, or says that it couldn't undo the append, see the limit under "When a write or a sync fails". **It holds its lock, and acknowledges nothing, until its input ends,** so it doesn't suit `tail -f`. Only exit code 0 says that the lines are stored. It holds one line and about 1 MiB of earlier ones in memory.
+**An `append` that fails leaves just the records that the log had before,** whether it failed to write, to sync or to read its input, so you can run it again. It then exits with 1. If it's killed, or says that it couldn't undo the append, see the limit under "When a write or a sync fails". **It holds its lock, and acknowledges nothing, until its input ends,** so it doesn't suit `tail -f`. Only exit code 0 says that the lines are stored. Its memory grows with its longest line, and not with the number of lines.
 
     stet build demo/main.stet -o tmp/demo
     printf 'one\ntwo\nthree\n' | tmp/demo append tmp/log

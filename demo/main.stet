@@ -3,6 +3,8 @@
 import cli
 import io
 import recordlog { Format, Reader, Skip, Unrecognized, Writer }
+import streams
+import system
 
 // Keeps lines of text in a record log.
 type Command =
@@ -119,13 +121,17 @@ fn append(path: Path, options: Append) {
 
 fn add_lines(edit log: io.Appender, options: Append) {
   var writer = Writer.new(format, log.size), batch = List<u8>()
-  io.each_stdin_line(line => {
-    _ = writer.append(edit batch, line)
+
+  // `io.each_stdin_line` would drop the CR of a CR LF, and a byte order mark.
+  var lines = streams.LineReader.new(system.no_limit)
+  while lines.next(() => io.read_stdin_chunk()) {
+    line = lines.line_with_ending()
+    _ = writer.append(edit batch, line.strip_suffix("\n") else line)
     if batch.size >= batch_size {
       log.add(batch)
       batch.clear()
     }
-  })
+  }
 
   if options.finish_block { writer.finish_block(edit batch) }
   log.add(batch)

@@ -8,7 +8,8 @@ import io
 import local/recordlog { Format, Writer }
 
 fn main() {
-  format = Format { log_id: 4021 }  // Give each log its own id, and keep it.
+  // Give each log its own id, and keep it for as long as you keep the log.
+  format = Format { log_id: 4021 }
   var log = io.open_appender("orders.log")  // Other writers wait until this is dropped.
   ending = recordlog.recover(
     format,
@@ -75,7 +76,8 @@ import io
 import local/recordlog { Format, Reader, Writer }
 
 fn main() {
-  format = Format { log_id: 4021 }  // Give each log its own id, and keep it.
+  // Give each log its own id, and keep it for as long as you keep the log.
+  format = Format { log_id: 4021 }
   var log = io.open_appender("orders.log")  // Other writers wait until this is dropped.
   ending =
     recordlog.find_ending(format, log.size, (at, edit into) => log.file.read_at(at, edit into))
@@ -90,7 +92,7 @@ fn main() {
       start = record.offset
       :stop
     },
-    _ => {},  // The replay reports the same skips.
+    _ => {},                   // The replay reports the same skips.
     before: ending.resume_at,  // Otherwise it would hold all of an unfinished write in memory.
   )
 
@@ -127,7 +129,7 @@ fn main() {
 - **Finding the ending doesn't check earlier records,** or even the last one, and reports no damage. To check a log, use `recover`.
 - `find_ending` reads nothing more than 64 KiB before the end of the last intact record. If there's none, it may read everything. Its memory doesn't grow with the log or its records.
 - `read_backward` gives the records and skips of `Reader.for_range(format, 0, before)` in reverse, and refuses a file when that reader would, after the skip. An unfinished write is neither delivered nor skipped. When it gives you a record, it has read nothing more than 64 KiB before that record's start. It holds the records that start in one stretch of 64 KiB, finished or not.
-- **To avoid holding an unfinished write in memory, find the ending first, and read only up to `resume_at`,** as above. Pass that as `before`, or as a range's end, and you get the same records and skips. `recover`, and so the first program, does hold such a write. Any reader also holds a damaged record as far as its damage, even if a power cut caused that.
+- **To avoid holding an unfinished write in memory, find the ending first, and read only up to `resume_at`,** as above. Pass that as `before`, or as the end of a range from 0 or from a record, and you get the same records and skips. `recover`, and so the first program, does hold such a write. Any reader also holds a damaged record as far as its damage, even if a power cut caused that.
 - Neither reads any byte more than twice, or any from `size` on. If a read before that gives nothing, they fail with `FileTooShort`. Don't cut the file while either is running.
 
 ### Finishing a block
@@ -138,7 +140,8 @@ import io
 import local/recordlog { Format, Writer }
 
 fn main() {
-  format = Format { log_id: 4021 }  // Give each log its own id, and keep it.
+  // Give each log its own id, and keep it for as long as you keep the log.
+  format = Format { log_id: 4021 }
   var log = io.open_appender("orders.log")  // Other writers wait until this is dropped.
   ending =
     recordlog.find_ending(format, log.size, (at, edit into) => log.file.read_at(at, edit into))

@@ -1,4 +1,5 @@
 # Reviews
+The owner has since settled gaps 1 to 5 as the package works. Gaps 6 to 10 and 12 were mended, and README.md gives the limits that remain, and gap 11.
 
 ## 2027-01-07, at 85fcb9c
 **No bug was found.**

@@ -7,17 +7,13 @@ None.
 1. What I append is what I read back, byte for byte and whatever its size, in the demo too. No fragment crosses a block boundary.
 2. I'm never given a record that's damaged, incomplete or pieced together from different records, even if they hold checksums of their own.
 3. Damage to one block costs me only records that touch that block, and I'm told which bytes were skipped, even if I read just one range.
-4. Readers of adjacent byte ranges deliver each intact record exactly once between them.
-5. If I resume where the reader says, I lose no record that could be read, and what I append can be read.
+4. I'm given each intact record exactly once, and no other, whether I read adjacent byte ranges, or backward, which gives the newest first.
+5. If I resume where the reader says, I lose no record that could be read, and what I append can be read. I'm never told to resume an unrecognized file.
 6. No bytes, however ruined, crash or hang the reader.
-7. I'm never told to resume an unrecognized file.
-8. The ending that's found from the end is always the one that a full recovery gives, whatever the bytes.
-9. Reading backward gives me each intact record exactly once, newest first, and no other.
+7. The ending that's found from the end is always the one that a full recovery gives, whatever the bytes.
+8. Finishing a block moves the next record to a block boundary, and changes no earlier byte, nor which records I read back, nor their order. Reopening an undamaged log never cuts into that block.
+9. An append that failed and was undone leaves none of its records, and never costs me one that's synced before or after it.
 10. All that's proved of the package is proved in a program that imports it, too.
-11. After I finish a block, the next record starts at a block boundary, and no earlier byte has changed.
-12. Finishing blocks changes neither which records I read back nor their order.
-13. Reopening an undamaged log never cuts into a finished block.
-14. An append that failed and was undone leaves none of its records, and never costs me one that's synced before or after it.
 
 ## Other rules
 - A damaged payload loses only its own record. A damaged header loses the rest of its block. A reader doesn't search a block for the next header, since it could then take a record's contents for a record.

@@ -1,10 +1,10 @@
 // Reads logs backward. What to expect comes from a reader that goes forward from offset 0.
 
-import ./helpers { Unreadable, copy_some, events_of, one_two_three, read_log, small, write_all }
+import ./helpers { Source, Unreadable, copy_some, events_of, read_log, small, write_all }
 import ./recordlog { Cause, Event, FileTooShort, Format, Reader, Record, Skip, Unrecognized }
-import ./rules { for_each_sample }
 import ./samples {
-  Source, for_each_long_sample, holding_a_fragment, random_offset, with_long_record,
+  for_each_long_sample, for_each_sample, holding_a_fragment, one_two_three, random_offset,
+  with_long_record,
 }
 
 // Two callbacks can't edit one list, so they use this port to keep their calls in order.

@@ -6,7 +6,7 @@ import ./helpers {
   Written, copy_some, ending_past, read_log, small, sort_events, write_all, write_sizes,
 }
 import ./recordlog { Ending, Event, Format, Reader, Record, Unrecognized, Writer }
-import ./rules { Sample, end_of, random_record, resized, write_some }
+import ./samples { Sample, end_of, random_record, resized, write_some }
 
 const rounds = 8
 

@@ -1,9 +1,11 @@
 // Finds logs' endings from their ends. What to expect comes from a reader of the whole log.
 
-import ./helpers { Unreadable, clean_end, copy_some, one_two_three, read_log, small, write_all }
+import ./helpers { Source, Unreadable, clean_end, copy_some, read_log, small, write_all }
 import ./recordlog { Ending, FileTooShort, Format, Unrecognized, find_ending }
-import ./rules { end_of, for_each_sample }
-import ./samples { Source, for_each_long_sample, holding_a_fragment, with_long_record }
+import ./samples {
+  end_of, for_each_long_sample, for_each_sample, holding_a_fragment, one_two_three,
+  with_long_record,
+}
 
 // Returns none for a refusal.
 fn Source.ending(edit self, format: Format) -> Ending? {

@@ -3,8 +3,9 @@
 import ./backward { backward, record, skip }
 import ./ending { ending_of }
 import ./header { filler_header }
-import ./helpers { clean_end, events_of, one_two_three, read_log, small, write_all, write_sizes }
+import ./helpers { clean_end, events_of, read_log, small, write_all, write_sizes }
 import ./recordlog { Ending, Event, Format, Reader, Writer }
+import ./samples { one_two_three }
 
 fn finished(format: Format, log: [u8]) -> List<u8> {
   var writer = Writer.new(format, log.size), bytes = copy log

@@ -28,11 +28,6 @@ pub fn write_sizes(format: Format, sizes: [Int]) -> Written {
   write_all(format, contents)
 }
 
-// The records are at 0, 14 and 28, and the log has 44 bytes.
-pub fn one_two_three() -> List<u8> {
-  write_all(Format {}, ["one".bytes, "two".bytes, "three".bytes]).bytes
-}
-
 // Runs a reader to its end, and returns all of its events but the requests for bytes.
 pub fn events_of(take reader: Reader, log: [u8], chunk_size: Size = 1 << 16) -> List<Event> {
   var running = reader, events = List<Event>()
@@ -94,4 +89,26 @@ pub fn where_to_resume(format: Format, log: [u8]) -> Ending {
   found = read_log(format, log)
   if found.is_refused { return ending_past(format, log.size) }
   found.ending else panic("a whole log has an ending")
+}
+
+// A file whose first `size` bytes are a log. It keeps track of what's read.
+pub data Source {
+  file: List<u8>,
+  size: Size,
+  limit: Size = Size.largest(),  // The most that one read gives.
+  earliest: Size = Size.largest(),
+  total: Int = 0,
+}
+
+pub fn Source.new(file: [u8]) -> Source { Source { file, size: file.size } }
+
+pub fn Source.log(self) -> [u8] { @file[..@size] }
+
+pub fn Source.read_at(edit self, offset: Size, edit into: [u8]) -> Int {
+  if into.is_empty() or offset + into.size > @size { panic("a read is of bytes within the size") }
+
+  count = copy_some(@file, @limit, offset, edit into)
+  @earliest = min(@earliest, offset)
+  @total += count
+  count
 }

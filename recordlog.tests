@@ -1,7 +1,8 @@
 import ./helpers {
-  Found, Unreadable, clean_end, copy_some, ending_past, events_of, one_two_three, read_log, small,
-  sort_events, write_sizes,
+  Found, Unreadable, clean_end, copy_some, ending_past, events_of, read_log, small, sort_events,
+  write_sizes,
 }
+import ./samples { one_two_three }
 
 test "recovery passes on each record and skipped range" {
   var log = write_sizes(small, [3, 52, 3]), records = List<Record>(), skips = List<Skip>()

@@ -2,99 +2,11 @@
 // records that were written and the bytes that were changed, and not from the reader's code.
 
 import crc
-import random
 import ./helpers {
-  Written, clean_end, events_of, read_log, small, sort_events, where_to_resume, write_all,
-  write_sizes,
+  clean_end, events_of, read_log, small, sort_events, where_to_resume, write_all, write_sizes,
 }
 import ./recordlog { Ending, Event, Format, Reader, Record, Skip, Writer }
-
-pub data Sample { format: Format, written: Written, damaged: List<u8> }
-
-// Many records end in zeros, since a reader could take those for space that was never written.
-pub fn random_record(edit rng: random.Rng, format: Format) -> List<u8> {
-  size = rng.below(if rng.below(3) == 0 { 3 * format.block_size } else { 12 })
-  zeros_from = rng.below(2 * size + 1)
-  List.filled_by(size, at => if at < zeros_from { u8(rng.below(256)) } else { 0 })
-}
-
-// Returns `log` with these records added. Half of the time, it also finishes blocks among them.
-pub fn write_some(
-  edit rng: random.Rng,
-  format: Format,
-  log: [u8],
-  contents: [List<u8>],
-) -> Written {
-  var writer = Writer.new(format, log.size), written = Written { bytes: log, records: [] }
-  finishes_blocks = rng.below(2) == 0
-  for index in 0..=contents.size {
-    while finishes_blocks and rng.below(3) == 0 {
-      written.finished_at.push(writer.position)
-      writer.finish_block(edit written.bytes)
-    }
-
-    if contents.get(index) is some(bytes) {
-      written.records.push(Record { offset: writer.append(edit written.bytes, bytes), bytes })
-    }
-  }
-
-  written
-}
-
-fn damage(edit rng: random.Rng, format: Format, edit log: List<u8>) {
-  if log.is_empty() { return }
-  at = rng.below(log.size)
-  end = min(at + 1 + rng.below(2 * format.block_size), log.size)
-  match rng.below(6) {
-    0 => log[at] ^= u8(1 << rng.below(8))
-    1 => log[at..end].fill(0)
-    2 => for edit byte in log[at..end] { byte = u8(rng.below(256)) }
-    3 => log.truncate(at)
-    4 => log.grow_by(end - at, 0)
-    else => {
-      // One block is written over another.
-      to = at - at % format.block_size
-      from = rng.below(log.size) / format.block_size * format.block_size
-      size = min(format.block_size, log.size - max(from, to))
-      log.copy_items(from, to, size)
-    }
-  }
-}
-
-pub fn for_each_sample<E>(seed: u64, check: fn(Sample, edit random.Rng) fails E) fails E {
-  var rng = random.new(seed)
-  for round in 0..21 {
-    // Small blocks have the most edges, and large ones are slow, so just one sample has those.
-    doublings = if round < 20 { rng.below(4) } else { 4 + rng.below(9) }
-    format = Format { block_size: 16 << doublings, log_id: u32(rng.below(3)) }
-    contents = List.filled_by(rng.below(12), _ => random_record(edit rng, format))
-    written = write_some(edit rng, format, [], contents)
-    var damaged = copy written.bytes
-    for _ in 0..rng.below(4) { damage(edit rng, format, edit damaged) }
-    check(Sample { format, written, damaged }, edit rng)
-  }
-}
-
-// Returns where a record's last fragment ends, given that each fragment has 11 bytes of header.
-pub fn end_of(format: Format, record: Record) -> Int {
-  beyond_first_block =
-    record.bytes.size - (format.block_size - record.offset % format.block_size - 11)
-  later_blocks = max(beyond_first_block, 0).ceil_div(format.block_size - 11)
-  record.offset + record.bytes.size + 11 * (1 + later_blocks)
-}
-
-pub fn Sample.is_unchanged(self, start: Int, end: Int) -> Bool {
-  @damaged.slice(start, end) == some(@written.bytes[start..end])
-}
-
-pub fn Sample.is_intact(self, record: Record) -> Bool {
-  block_start = record.offset - record.offset % @format.block_size
-  earlier = @written.records.filter(other => block_start <= other.offset < record.offset)
-  is_continued = @written.records.any(other => other.offset < block_start < end_of(@format, other))
-  @is_unchanged(record.offset, end_of(@format, record))
-    and earlier.all(other => @is_unchanged(other.offset, other.offset + 11))
-    and (not is_continued or @is_unchanged(block_start, block_start + 11))
-}
+import ./samples { Sample, end_of, for_each_sample, random_record, resized }
 
 test "exactly the intact records are delivered" (seed: u64) {
   for_each_sample(seed, (sample, edit _rng) => {
@@ -262,10 +174,6 @@ test "resuming cuts off only what looks like an unfinished write" (seed: u64) {
     expect ending.unfinished_size == max(sample.damaged.size - ending.resume_at, 0)
     expect sample.looks_unfinished(ending.resume_at)
   })
-}
-
-pub fn resized(log: [u8], size: Size) -> List<u8> {
-  List.filled_by(size, at => if at < log.size { log[at] } else { 0 })
 }
 
 test "resuming loses nothing, and what's added can be read" (seed: u64) {

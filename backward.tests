@@ -1,54 +1,12 @@
 // Reads logs backward. What to expect comes from a reader that goes forward from offset 0.
 
-import ./helpers { Source, Unreadable, copy_some, events_of, read_log, small, write_all }
-import ./recordlog { Cause, Event, FileTooShort, Format, Reader, Record, Skip, Unrecognized }
+import ./helpers {
+  Source, Unreadable, backward, copy_some, events_of, read_log, record, skip, small, write_all,
+}
+import ./recordlog { Event, FileTooShort, Format, Reader, Record }
 import ./samples {
   for_each_long_sample, for_each_sample, holding_a_fragment, one_two_three, random_offset,
   with_long_record,
-}
-
-// Two callbacks can't edit one list, so they use this port to keep their calls in order.
-port Calls {
-  add(event: Event)
-  all() -> List<Event>
-}
-
-type CallList { events: List<Event> = [] }
-
-CallList is Calls {
-  fn add(edit self, event: Event) { @events.push(event) }
-  fn all(self) -> List<Event> { @events }
-}
-
-// Returns all that's passed on, and then any refusal. It stops at the record at `stop_at`.
-fn Source.backward(
-  edit self,
-  format: Format,
-  before: Size = Size.largest(),
-  stop_at: Size? = none,
-) -> List<Event> {
-  with Calls = CallList {} {
-    recordlog.read_backward(
-      format,
-      @size,
-      (at, edit into) => @read_at(at, edit into),
-      record => {
-        Calls.add(:record(record))
-        if record.offset == stop_at { :stop } else { :go_on }
-      },
-      skip => Calls.add(:skipped(skip)),
-      before,
-    ) catch Unrecognized(_) {
-      Calls.add(:unrecognized)
-    }
-
-    Calls.all()
-  }
-}
-
-pub fn backward(format: Format, log: [u8], before: Size = Size.largest()) -> List<Event> {
-  var source = Source.new(log)
-  source.backward(format, before)
 }
 
 fn forward_in_reverse(format: Format, log: [u8], before: Size) -> List<Event> {
@@ -56,10 +14,6 @@ fn forward_in_reverse(format: Format, log: [u8], before: Size) -> List<Event> {
   events.filter(event => event is :record(_) | :skipped(_)).reversed()
     + events.filter(event => event is :unrecognized)
 }
-
-pub fn record(offset: Size, text: Str) -> Event { :record(Record { offset, bytes: text.bytes }) }
-
-pub fn skip(start: Size, end: Size, cause: Cause) -> Event { :skipped(Skip { start, end, cause }) }
 
 const one = record(0, "one")
 const two = record(14, "two")

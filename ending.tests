@@ -1,22 +1,10 @@
 // Finds logs' endings from their ends. What to expect comes from a reader of the whole log.
 
-import ./helpers { Source, Unreadable, clean_end, copy_some, read_log, small, write_all }
-import ./recordlog { Ending, FileTooShort, Format, Unrecognized, find_ending }
+import ./helpers { Source, Unreadable, clean_end, copy_some, ending_of, read_log, small, write_all }
+import ./recordlog { Ending, FileTooShort, Format, find_ending }
 import ./samples {
   end_of, for_each_long_sample, for_each_sample, holding_a_fragment, one_two_three,
   with_long_record,
-}
-
-// Returns none for a refusal.
-fn Source.ending(edit self, format: Format) -> Ending? {
-  find_ending(format, @size, (at, edit into) => @read_at(at, edit into)) catch Unrecognized(_) {
-    none
-  }
-}
-
-pub fn ending_of(format: Format, log: [u8]) -> Ending? {
-  var source = Source.new(log)
-  source.ending(format)
 }
 
 test "a log ends where its given size says" {

@@ -1,9 +1,9 @@
 // Finishes blocks, and reads the logs that have filler.
 
-import ./backward { backward, record, skip }
-import ./ending { ending_of }
 import ./header { filler_header }
-import ./helpers { clean_end, events_of, read_log, small, write_all, write_sizes }
+import ./helpers {
+  backward, clean_end, ending_of, events_of, read_log, record, skip, small, write_all, write_sizes,
+}
 import ./recordlog { Ending, Event, Format, Reader, Writer }
 import ./samples { one_two_three }
 

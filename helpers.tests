@@ -1,6 +1,6 @@
 // Builds and reads logs in memory, for the other tests.
 
-import ./recordlog { Ending, Event, Format, Reader, Record, Skip, Writer }
+import ./recordlog { Cause, Ending, Event, Format, Reader, Record, Skip, Unrecognized, Writer }
 
 // A block holds one header and 21 more bytes.
 pub const small = Format { block_size: 32 }
@@ -79,6 +79,15 @@ pub fn copy_some(log: [u8], limit: Size, offset: Size, edit into: [u8]) -> Int {
   bytes.size
 }
 
+pub fn record(offset: Size, text: Str) -> Event { :record(Record { offset, bytes: text.bytes }) }
+
+pub fn skip(start: Size, end: Size, cause: Cause) -> Event { :skipped(Skip { start, end, cause }) }
+
+// What a reader from offset 0 reports of an unrecognized file.
+pub fn refusal(size: Size) -> List<Event> {
+  [:skipped(Skip { start: 0, end: size, cause: :bad_header }), :unrecognized]
+}
+
 pub fn clean_end(resume_at: Size) -> Ending { Ending { resume_at, unfinished_size: 0 } }
 
 // How README.md goes on from a refusal.
@@ -111,4 +120,64 @@ pub fn Source.read_at(edit self, offset: Size, edit into: [u8]) -> Int {
   @earliest = min(@earliest, offset)
   @total += count
   count
+}
+
+// Returns none for a refusal.
+pub fn Source.ending(edit self, format: Format) -> Ending? {
+  recordlog.find_ending(
+    format,
+    @size,
+    (at, edit into) => @read_at(at, edit into),
+  ) catch Unrecognized(_) {
+    none
+  }
+}
+
+pub fn ending_of(format: Format, log: [u8]) -> Ending? {
+  var source = Source.new(log)
+  source.ending(format)
+}
+
+// Two callbacks can't edit one list, so they use this port to keep their calls in order.
+port Calls {
+  add(event: Event)
+  all() -> List<Event>
+}
+
+type CallList { events: List<Event> = [] }
+
+CallList is Calls {
+  fn add(edit self, event: Event) { @events.push(event) }
+  fn all(self) -> List<Event> { @events }
+}
+
+// Returns all that's passed on, and then any refusal. It stops at the record at `stop_at`.
+pub fn Source.backward(
+  edit self,
+  format: Format,
+  before: Size = Size.largest(),
+  stop_at: Size? = none,
+) -> List<Event> {
+  with Calls = CallList {} {
+    recordlog.read_backward(
+      format,
+      @size,
+      (at, edit into) => @read_at(at, edit into),
+      record => {
+        Calls.add(:record(record))
+        if record.offset == stop_at { :stop } else { :go_on }
+      },
+      skip => Calls.add(:skipped(skip)),
+      before,
+    ) catch Unrecognized(_) {
+      Calls.add(:unrecognized)
+    }
+
+    Calls.all()
+  }
+}
+
+pub fn backward(format: Format, log: [u8], before: Size = Size.largest()) -> List<Event> {
+  var source = Source.new(log)
+  source.backward(format, before)
 }

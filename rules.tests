@@ -3,7 +3,8 @@
 
 import crc
 import ./helpers {
-  clean_end, events_of, read_log, small, sort_events, where_to_resume, write_all, write_sizes,
+  clean_end, events_of, read_log, refusal, small, sort_events, where_to_resume, write_all,
+  write_sizes,
 }
 import ./recordlog { Ending, Event, Format, Reader, Record, Skip, Writer }
 import ./samples { Sample, end_of, for_each_sample, random_record, resized }
@@ -22,10 +23,6 @@ fn Sample.is_unrecognized(self) -> Bool {
   }
 
   @damaged.size >= 11 and @damaged.any(byte => byte != 0)
-}
-
-fn refusal(size: Size) -> List<Event> {
-  [:skipped(Skip { start: 0, end: size, cause: :bad_header }), :unrecognized]
 }
 
 test "exactly the unrecognized files are refused, with all of their bytes skipped" (seed: u64) {

@@ -2,7 +2,8 @@
 
 import ./header { filler_header }
 import ./helpers {
-  backward, clean_end, ending_of, events_of, read_log, record, skip, small, write_all, write_sizes,
+  backward, clean_end, ending_of, events_of, read_log, record, refusal, skip, small, write_all,
+  write_sizes,
 }
 import ./recordlog { Ending, Event, Format, Reader, Writer }
 import ./samples { one_two_three }
@@ -33,7 +34,7 @@ fn with_four() -> List<u8> {
 }
 
 // In small blocks, the records are at 0, 14 and 128, and the filler is from 113 to 128.
-fn with_long_record() -> List<u8> {
+fn with_filler() -> List<u8> {
   log = write_all(small, ["one".bytes, List.filled(55, u8('x'))]).bytes
   expect log.size == 113
   appended(small, finished(small, log), "two")
@@ -79,7 +80,7 @@ test "a block of any size can be finished" {
 }
 
 test "a range has no skip for filler, even if it starts or ends there" {
-  log = with_long_record()
+  log = with_filler()
   cut = each(113..=128)
   expect events_of(Reader.for_range(small, 0, 20), log)
     == [record(0, "one"), record(14, "x".repeat(55)), :end_of_range]
@@ -96,7 +97,7 @@ test "a reader only skips filler if it isn't given the start of that block" {
     skip(offset, 128, :partial_block)
   }
 
-  expect events_of(Reader.new(small, offset), with_long_record())
+  expect events_of(Reader.new(small, offset), with_filler())
     == [skipped, record(128, "two"), :end_of_log(clean_end(142))]
 }
 
@@ -133,11 +134,11 @@ test "filler that's cut short still finishes its block, once its header is there
   }
 
   events = [record(0, "one"), record(14, "x".repeat(55))]
-  expect_to_read(small, with_long_record()[..size], events, ending)
+  expect_to_read(small, with_filler()[..size], events, ending)
 }
 
 test "damage to filler costs no record, and is only reported if it's in the header" {
-  var log = with_long_record()
+  var log = with_filler()
   at = each(113..128)
   log[at] ^= u8(1 << each(0..8))
   var events: List<Event> = [record(0, "one"), record(14, "x".repeat(55)), record(128, "two")]
@@ -146,7 +147,7 @@ test "damage to filler costs no record, and is only reported if it's in the head
 }
 
 test "a skip only includes filler if there's damage on both sides" {
-  var log = with_long_record()
+  var log = with_filler()
   log[112] ^= 1
   events = [record(0, "one"), skip(14, 113, :bad_checksum), record(128, "two")]
   expect_to_read(small, log, events, clean_end(142))
@@ -165,7 +166,7 @@ test "filler from another place or another log doesn't hide the record that it's
 
 test "filler at the start of a block is damage, since no writer puts it there" {
   log = concat([filler_header(small, 0), List.filled(21, u8(0))])
-  expect events_of(Reader.new(small), log) == [skip(0, 32, :bad_header), :unrecognized]
+  expect events_of(Reader.new(small), log) == refusal(32)
 }
 
 // Each of three records has a block to itself, but the middle block is from another log.

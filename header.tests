@@ -1,5 +1,6 @@
+import ./helpers { small_with_id }
+
 const sample = Header { kind: :last, payload_size: 5, record_checksum: 0x0403_0201 }
-const small = Format { block_size: 32, log_id: 7 }
 
 test "a header reads back exactly when its fragment fits" (
   header: Header,
@@ -14,27 +15,27 @@ test "a header reads back exactly when its fragment fits" (
 }
 
 test "a fragment may end at a block boundary, but not cross it" {
-  expect Header.decode(small, 16, sample.encode(small, 16)) == sample
-  expect Header.decode(small, 17, sample.encode(small, 17)) is none
+  expect Header.decode(small_with_id, 16, sample.encode(small_with_id, 16)) == sample
+  expect Header.decode(small_with_id, 17, sample.encode(small_with_id, 17)) is none
 }
 
 test "a fragment that doesn't end its record has to fill its block" {
   header = Header { ..sample, kind: each(:first, :middle) }
-  expect Header.decode(small, 16, header.encode(small, 16)) == header
-  expect Header.decode(small, 15, header.encode(small, 15)) is none
+  expect Header.decode(small_with_id, 16, header.encode(small_with_id, 16)) == header
+  expect Header.decode(small_with_id, 15, header.encode(small_with_id, 15)) is none
 }
 
 test "a header with any bit flipped is rejected" {
-  var bytes = sample.encode(small, 0)
+  var bytes = sample.encode(small_with_id, 0)
   bytes[each(0..header_size)] ^= u8(1 << each(0..8))
-  expect Header.decode(small, 0, bytes) is none
+  expect Header.decode(small_with_id, 0, bytes) is none
 }
 
 test "a header is rejected at another offset, or with another format" {
-  bytes = sample.encode(small, 0)
-  expect Header.decode(small, each(1, 32, 1 << 40), bytes) is none
-  expect Header.decode(Format { ..small, log_id: 8 }, 0, bytes) is none
-  expect Header.decode(Format { ..small, block_size: 64 }, 0, bytes) is none
+  bytes = sample.encode(small_with_id, 0)
+  expect Header.decode(small_with_id, each(1, 32, 1 << 40), bytes) is none
+  expect Header.decode(Format { ..small_with_id, log_id: 8 }, 0, bytes) is none
+  expect Header.decode(Format { ..small_with_id, block_size: 64 }, 0, bytes) is none
 }
 
 expect Header.decode(Format {}, 0, [0; header_size]) is none

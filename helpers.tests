@@ -4,6 +4,7 @@ import ./recordlog { Cause, Ending, Event, Format, Reader, Record, Skip, Unrecog
 
 // A block holds one header and 21 more bytes.
 pub const small = Format { block_size: 32 }
+pub const small_with_id = Format { ..small, log_id: 7 }
 
 pub data Written {
   bytes: List<u8>,

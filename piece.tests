@@ -1,4 +1,5 @@
-const small = Format { block_size: 32 }
+import ./helpers { small }
+
 const two_bytes = Header { kind: :whole, payload_size: 2, record_checksum: 0 }
 
 fn filled(size: Size, byte: u8) -> List<u8> { List.filled(size, byte) }

@@ -1,8 +1,10 @@
 import codec
-import ./recordlog { Writer }
 import ./helpers {
-  Found, clean_end, events_of, read_log, small, sort_events, write_all, write_sizes,
+  Found, clean_end, events_of, read_log, record, refusal, skip, small, small_with_id, sort_events,
+  write_all, write_sizes,
 }
+import ./recordlog { Writer }
+import ./samples { one_two_three }
 
 type ChunkSize = Int where 1 <= it <= 100
 
@@ -51,15 +53,14 @@ test "a damaged payload costs only its own record" {
 }
 
 test "any flipped bit in a payload is noticed" {
-  var log = write_all(Format {}, ["one".bytes, "two".bytes, "three".bytes])
-  expect log.records.map(record => record.offset) == [0, 14, 28] and log.bytes.size == 44
-
-  log.bytes[each(25..28)] ^= u8(1 << each(0..8))
-  expect read_log(Format {}, log.bytes) == Found {
-    records: [log.records[0], log.records[2]],
-    skips: [Skip { start: 14, end: 28, cause: :bad_checksum }],
-    ending: clean_end(44),
-  }
+  var log = one_two_three()
+  log[each(25..28)] ^= u8(1 << each(0..8))
+  expect events_of(Reader.new(Format {}), log) == [
+    record(0, "one"),
+    skip(14, 28, :bad_checksum),
+    record(28, "three"),
+    :end_of_log(clean_end(44)),
+  ]
 }
 
 test "a damaged header costs the rest of its block" {
@@ -104,8 +105,7 @@ test "a wiped block before an unfinished write is still damage" {
 test "a damaged size in the last header isn't taken for an unfinished write" {
   var log = write_sizes(small, [3])
   log.bytes[8] = 20
-  skips = [Skip { start: 0, end: 14, cause: :bad_header }]
-  expect read_log(small, log.bytes) == Found { records: [], skips, ending: none, is_refused: true }
+  expect events_of(Reader.new(small), log.bytes) == refusal(14)
 
   log = write_sizes(small, [3, 3])
   log.bytes[14 + 8] = 6
@@ -125,17 +125,15 @@ test "a record that's abandoned for another is skipped" {
 
 test "to a reader with another format, the whole log is damage, and is refused" {
   log = write_sizes(small, [3, 52, 3])
-  skips = [Skip { start: 0, end: 124, cause: :bad_header }]
-  expect read_log(each(Format { ..small, log_id: 1 }, Format { block_size: 64 }), log.bytes)
-    == Found { records: [], skips, ending: none, is_refused: true }
+  format = each(Format { ..small, log_id: 1 }, Format { block_size: 64 })
+  expect events_of(Reader.new(format), log.bytes) == refusal(124)
 }
 
 test "with too small a block size, the end of a good record isn't taken for an unfinished write" {
   log = write_all(Format {}, [List.filled(4090, u8('x'))])
   format = Format { block_size: 4096 }
   reader = if each(false, true) { Reader.new(format) } else { Reader.for_range(format, 0, 100) }
-  expect events_of(reader, log.bytes)
-    == [:skipped(Skip { start: 0, end: 4101, cause: :bad_header }), :unrecognized]
+  expect events_of(reader, log.bytes) == refusal(4101)
   expect events_of(Reader.for_range(format, 100, 4101), log.bytes)
     == [:skipped(Skip { start: 100, end: 4101, cause: :unreadable_start }), :end_of_range]
 }
@@ -150,8 +148,7 @@ test "a log in the first version of the format is refused" {
   ].join("")
   log = codec.from_hex(hex) else panic("it's hex")
   size = each(11..=log.size)
-  expect events_of(Reader.new(Format { block_size: 32, log_id: 7 }), log[..size])
-    == [:skipped(Skip { start: 0, end: size, cause: :bad_header }), :unrecognized]
+  expect events_of(Reader.new(small_with_id), log[..size]) == refusal(size)
 }
 
 test "a refusal is repeated for as long as it's asked for" {
@@ -163,7 +160,7 @@ test "a refusal is repeated for as long as it's asked for" {
 }
 
 test "what a crash in a log's first write leaves is unfinished, and isn't refused" {
-  log = write_all(Format {}, ["one".bytes, "two".bytes, "three".bytes]).bytes
+  log = one_two_three()
   file = if each(false, true) { List.filled(100, u8(0)) } else { log[..each(0, 5, 10, 11, 12)] }
   expect events_of(Reader.new(Format {}), file)
     == [:end_of_log(Ending { resume_at: 0, unfinished_size: file.size })]

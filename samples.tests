@@ -6,7 +6,9 @@ import ./recordlog { Format, Record, Writer }
 
 // The records are at 0, 14 and 28, and the log has 44 bytes.
 pub fn one_two_three() -> List<u8> {
-  write_all(Format {}, ["one".bytes, "two".bytes, "three".bytes]).bytes
+  log = write_all(Format {}, ["one".bytes, "two".bytes, "three".bytes])
+  expect log.records.map(record => record.offset) == [0, 14, 28] and log.bytes.size == 44
+  log.bytes
 }
 
 // In small blocks, the records are at 0, 14 and 128, and the log has 142 bytes.

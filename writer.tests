@@ -1,7 +1,6 @@
 import codec
 import ./header { Kind }
-
-const small = Format { block_size: 32 }
+import ./helpers { small, small_with_id }
 
 // Returns the offset, kind and payload size of each fragment that a record becomes.
 fn fragments(position: Size, record_size: Size) -> List<(Int, Kind, Int)> {
@@ -37,7 +36,7 @@ test "the position follows the output" (records: List<List<u8>>) {
 // These bytes were worked out by another program, from the format's description. If they change,
 // logs that are already stored can't be read.
 test "the stored format doesn't change" {
-  var writer = Writer.new(Format { block_size: 32, log_id: 7 }), log = List<u8>()
+  var writer = Writer.new(small_with_id), log = List<u8>()
   for record in [
     "123456789",
     "ab",
@@ -60,7 +59,7 @@ test "the stored format doesn't change" {
 }
 
 fn filler_at(position: Size) -> Text {
-  var writer = Writer.new(Format { block_size: 32, log_id: 7 }, position), out = List<u8>()
+  var writer = Writer.new(small_with_id, position), out = List<u8>()
   writer.finish_block(edit out)
   codec.hex(out)
 }

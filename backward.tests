@@ -117,7 +117,7 @@ test "a damaged log gives what a forward reader does, in reverse" (seed: u64) {
   })
 }
 
-test "so does a long one, of which no more than twice its size is read" (seed: u64) {
+test "a long log reads backward as it does forward, for at most twice its size" (seed: u64) {
   for_each_long_sample(seed, (format, edit source, edit rng) => {
     for before in [Size.largest(), random_offset(edit rng, source.size)] {
       source.total = 0

@@ -96,7 +96,7 @@ test "a damaged log ends as a full recovery says" (seed: u64) {
   })
 }
 
-test "so does a long one, from little before its last intact record" (seed: u64) {
+test "a long log ends as a full recovery says, from little before its last record" (seed: u64) {
   for_each_long_sample(seed, (format, edit source, edit _rng) => {
     whole = read_log(format, source.log())
     expect source.ending(format) == whole.ending

@@ -2,23 +2,11 @@
 
 import ./header { filler_header }
 import ./helpers {
-  backward, clean_end, ending_of, events_of, read_log, record, refusal, skip, small, write_all,
-  write_sizes,
+  appended, backward, clean_end, ending_of, events_of, finished, read_log, record, refusal, skip,
+  small, write_all, write_sizes,
 }
 import ./recordlog { Ending, Event, Format, Reader, Writer }
 import ./samples { one_two_three }
-
-fn finished(format: Format, log: [u8]) -> List<u8> {
-  var writer = Writer.new(format, log.size), bytes = copy log
-  writer.finish_block(edit bytes)
-  bytes
-}
-
-fn appended(format: Format, log: [u8], contents: [u8]) -> List<u8> {
-  var writer = Writer.new(format, log.size), bytes = copy log
-  _ = writer.append(edit bytes, contents)
-  bytes
-}
 
 // The log gives just these events and this ending, both forward and from its end.
 fn expect_to_read(format: Format, log: [u8], events: List<Event>, ending: Ending) {
@@ -167,24 +155,4 @@ test "filler from another place or another log doesn't hide the record that it's
 test "filler at the start of a block is damage, since no writer puts it there" {
   log = concat([filler_header(small, 0), List.filled(21, u8(0))])
   expect events_of(Reader.new(small), log) == refusal(32)
-}
-
-// Each of three records has a block to itself, but the middle block is from another log.
-fn with_foreign_block(own_id: u32, other_id: u32) -> List<Event> {
-  format = Format { log_id: own_id }
-  other_format = Format { log_id: other_id }
-  var log = List<u8>(), other = List<u8>()
-  for number in 1..=3 {
-    log = finished(format, appended(format, log, "a{number}"))
-    other = finished(other_format, appended(other_format, other, "b{number}"))
-  }
-
-  log[32_768..65_536].copy_from(other[32_768..65_536])
-  events_of(Reader.new(format), log).first_items(3)
-}
-
-test "another log's block is skipped, unless the two have the same id" (own: u32, other: u32) {
-  (own_id, other_id) = each((1, 2), (0, 0), (own, other))
-  middle = if own_id == other_id { record(32_768, "b2") } else { skip(32_768, 65_536, :bad_header) }
-  expect with_foreign_block(own_id, other_id) == [record(0, "a1"), middle, record(65_536, "a3")]
 }

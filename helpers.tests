@@ -29,6 +29,18 @@ pub fn write_sizes(format: Format, sizes: [Int]) -> Written {
   write_all(format, contents)
 }
 
+pub fn finished(format: Format, log: [u8]) -> List<u8> {
+  var writer = Writer.new(format, log.size), bytes = copy log
+  writer.finish_block(edit bytes)
+  bytes
+}
+
+pub fn appended(format: Format, log: [u8], contents: [u8]) -> List<u8> {
+  var writer = Writer.new(format, log.size), bytes = copy log
+  _ = writer.append(edit bytes, contents)
+  bytes
+}
+
 // Runs a reader to its end, and returns all of its events but the requests for bytes.
 pub fn events_of(take reader: Reader, log: [u8], chunk_size: Size = 1 << 16) -> List<Event> {
   var running = reader, events = List<Event>()

@@ -1,12 +1,14 @@
-// Reads files that have the start of one record and the end of another, as after a lost write. The
+// Reads files that mix two records or two logs, as after a lost write or a bad restore. Many of the
 // records hold checksums of their own, which must not cancel out the log's.
 
 import crc
 import fnv
 import random
 import xxh
-import ./helpers { Found, clean_end, read_log, write_all }
-import ./recordlog { Format, Skip }
+import ./helpers {
+  Found, appended, clean_end, events_of, finished, read_log, record, skip, small, write_all,
+}
+import ./recordlog { Event, Format, Reader, Skip }
 
 type Seal = crc32c | crc32 | crc64 | adler32 | fnv32 | xxh32 | xxh64 | low_half_of_xxh64 | log
 
@@ -50,6 +52,25 @@ fn all_skipped(size: Size) -> Found {
   }
 }
 
+// A power cut can do this, if a record was written over an unfinished one with no sync between.
+test "fragments of different records aren't joined, even at the right offsets" {
+  var log = write_all(small, [List.filled(63, u8(1)), [3]])
+  other = write_all(small, [List.filled(63, u8(2))])
+  start = each(0, 32, 64)
+  log.bytes[start..start + 32].copy_from(other.bytes[start..start + 32])
+  found = read_log(small, log.bytes)
+  expect found.records == log.records[1..]
+  expect found.skips == [Skip { start: 0, end: 96, cause: :bad_checksum }]
+}
+
+test "fragments that end in their own CRC-32C aren't joined" {
+  first = concat(["a".repeat(17), crc.crc32c(0, "a".repeat(17)).le_bytes()])
+  other = concat(["b".repeat(17), crc.crc32c(0, "b".repeat(17)).le_bytes()])
+  log = write_all(small, [first + [1]]).bytes[..32] + write_all(small, [other + [2]]).bytes[32..]
+  expect events_of(Reader.new(small), log)
+    == [:skipped(Skip { start: 0, end: 44, cause: :bad_checksum }), :end_of_log(clean_end(44))]
+}
+
 test "the first block of a long record isn't joined to the rest of another" {
   seal = each(Seal.crc32c, Seal.crc32, Seal.xxh32)
   var rng = random.new(1)
@@ -87,4 +108,24 @@ test "no mix of two records is delivered, whatever checksums they hold" (seed: u
       if cut % format.block_size == 0 { expect found == all_skipped(first.size) }
     }
   }
+}
+
+// Each of three records has a block to itself, but the middle block is from another log.
+fn with_foreign_block(own_id: u32, other_id: u32) -> List<Event> {
+  format = Format { log_id: own_id }
+  other_format = Format { log_id: other_id }
+  var log = List<u8>(), other = List<u8>()
+  for number in 1..=3 {
+    log = finished(format, appended(format, log, "a{number}"))
+    other = finished(other_format, appended(other_format, other, "b{number}"))
+  }
+
+  log[32_768..65_536].copy_from(other[32_768..65_536])
+  events_of(Reader.new(format), log).first_items(3)
+}
+
+test "another log's block is skipped, unless the two have the same id" (own: u32, other: u32) {
+  (own_id, other_id) = each((1, 2), (0, 0), (own, other))
+  middle = if own_id == other_id { record(32_768, "b2") } else { skip(32_768, 65_536, :bad_header) }
+  expect with_foreign_block(own_id, other_id) == [record(0, "a1"), middle, record(65_536, "a3")]
 }

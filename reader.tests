@@ -87,7 +87,7 @@ test "a write that's cut short is unfinished, and not damage" {
     == Found { records: log.records[..1], skips: [], ending }
 }
 
-test "zeros where the final write should be are unfinished too" {
+test "zeros where the final write should be are an unfinished write" {
   var log = write_sizes(small, [3, 52])
   log.bytes[each(14, 32, 64, 96)..].fill(0)
   ending = Ending { resume_at: 14, unfinished_size: 96 }

@@ -1,7 +1,6 @@
 // Tries the rules in NOTES.md on logs that are damaged at random. What to expect comes from the
 // records that were written and the bytes that were changed, and not from the reader's code.
 
-import crc
 import ./helpers {
   clean_end, events_of, read_log, refusal, small, sort_events, where_to_resume, write_all,
   write_sizes,
@@ -214,25 +213,6 @@ test "filling any one block loses just the records that touch it" {
   log.bytes[start..start + 32].fill(each(0, 1, 255))
   expect read_log(small, log.bytes).records
     == log.records.filter(record => end_of(small, record) <= start or record.offset >= start + 32)
-}
-
-// A power cut can do this, if a record was written over an unfinished one with no sync between.
-test "fragments of different records aren't joined, even at the right offsets" {
-  var log = write_all(small, [List.filled(63, u8(1)), [3]])
-  other = write_all(small, [List.filled(63, u8(2))])
-  start = each(0, 32, 64)
-  log.bytes[start..start + 32].copy_from(other.bytes[start..start + 32])
-  found = read_log(small, log.bytes)
-  expect found.records == log.records[1..]
-  expect found.skips == [Skip { start: 0, end: 96, cause: :bad_checksum }]
-}
-
-test "fragments that end in their own CRC-32C aren't joined either" {
-  first = concat(["a".repeat(17), crc.crc32c(0, "a".repeat(17)).le_bytes()])
-  other = concat(["b".repeat(17), crc.crc32c(0, "b".repeat(17)).le_bytes()])
-  log = write_all(small, [first + [1]]).bytes[..32] + write_all(small, [other + [2]]).bytes[32..]
-  expect events_of(Reader.new(small), log)
-    == [:skipped(Skip { start: 0, end: 44, cause: :bad_checksum }), :end_of_log(clean_end(44))]
 }
 
 test "a record that holds a fragment made for that very offset isn't taken apart" {

@@ -194,7 +194,8 @@ test "whatever fails, a record of several blocks is added whole or not at all" w
   with_log(_ => check_all_or_nothing("append log", input: "x".repeat(70_000), reads: ["read log"]))
 }
 
-test "so is a record whose block is then finished" with scenarios {
+test "whatever fails, a record whose block is finished is added whole or not at all"
+    with scenarios {
   with_log(_ => {
     check_all_or_nothing("append log --finish-block", input: "four", reads: ["read log"])
   })
@@ -306,7 +307,7 @@ test "whichever call to the disk fails, a failed append adds no record and costs
   }
 }
 
-test "so does one whose input fails, however much of it came"
+test "an append whose input fails adds no record and costs none, however much of it came"
     with Fs, Disk, FileInfo, FileControl = FakeDisk.new(), Stdin = FakeStdin.new("") {
   save_any_log()
   earlier = stored_records()

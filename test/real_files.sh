@@ -12,7 +12,7 @@ echo "All records read back."
 ./demo append log < lines
 ./demo read log | cmp - lines
 
-echo "They all read backward too."
+echo "All records read backward."
 ./demo last log --count 3000000 | tac | cmp - lines
 
 echo "Adjacent ranges have each record once, though some lie inside the long one."
@@ -52,7 +52,7 @@ for option in --count=1 --count=10 --before=14 --before=15 --before=32768 --befo
   test ! -s errors
 done
 
-echo "So does removing it."
+echo "Removing an unfinished write of 300 MB takes under 32 MB of memory."
 echo two | /usr/bin/time -f %M -o kilobytes ./demo append log 2> errors
 test "$(cat kilobytes)" -lt 31250
 echo 'removing an unfinished write at 14' | cmp - errors
@@ -102,7 +102,7 @@ wait
 ./demo read log | sort -n > found
 seq 1 200000 | cmp - found
 
-echo "So do writers that finish their blocks, and each leaves the earlier blocks as they were."
+echo "Writers that finish their blocks take turns, and each leaves the earlier blocks as they were."
 ./demo append log --finish-block < /dev/null
 cp log finished
 for writer in 4 5 6 7; do

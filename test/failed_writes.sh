@@ -1,126 +1,12 @@
 #!/bin/sh
 # Runs README.md's three programs on a simulated disk that fails, and then loses its power.
 set -e
-
-package=$PWD
-work=$(mktemp -d)
-trap 'rm -rf "$work"' EXIT
-cd "$work"
-
-stet new program tool empty > /dev/null
-cd program
-stet add "$package" local/recordlog > /dev/null
-sed -i '/^limits /a\  may edit orders.log' package.stet
+. test/importer/setup.sh
 
 # Each program becomes a module, whose `run` is its `main`.
-awk '
-  /^```/ { module = "" }
-  /^import io$/ { module = "src/example_" ++count ".stet" }
-  module { sub(/^fn main/, "pub fn run"); print > module }
-' "$package/README.md"
+for example in 1 2 3; do
+  readme_program "$example" | sed 's/^fn main/pub fn run/' > "src/example_$example.stet"
+done
 
-cat > src/examples.tests <<END
-import io
-import local/recordlog { Format }
-import system { FakeDisk }
-import ./example_1
-import ./example_2
-import ./example_3
-
-with Fs, Disk, FileInfo, FileControl = FakeDisk.new()
-
-const format = $(sed -n 's/^  format = //p' src/example_1.stet)
-
-fn succeeds_in(example: Int) -> Bool {
-  match example {
-    1 => example_1.run() catch _ { return false }
-    2 => example_2.run() catch _ { return false }
-    else => example_3.run() catch _ { return false }
-  }
-
-  true
-}
-
-fn log_size() -> Size { io.read("orders.log").size }
-
-fn records() -> List<Text> {
-  file = io.open("orders.log")
-  var found = List<Text>()
-  _ = recordlog.recover(
-    format,
-    (at, edit into) => file.read_at(at, edit into),
-    record => found.push(record.bytes.utf8_lossy()),
-    skip => panic("{skip}"),
-  )
-
-  found
-}
-
-// Returns how many writes, cuts and syncs the next run will make, by trying it.
-fn count_changes(example: Int) -> Int {
-  log = io.read("orders.log")
-  earlier = Disk.changes_tried
-  expect succeeds_in(example)
-  count = Disk.changes_tried - earlier
-  io.save("orders.log", log)
-  count
-}
-
-fn run_with_last_sync_failing(example: Int) {
-  Disk.failing_changes = [count_changes(example) - 1]
-  expect not succeeds_in(example)
-}
-
-test "a failed sync costs none of the 500 records that are synced after it" {
-  for _ in 0..215 { expect succeeds_in(1) }
-  run_with_last_sync_failing(1)
-  expect log_size() == 4085
-
-  for _ in 0..500 { expect succeeds_in(1) }
-  Disk.restart(0)
-  expect log_size() == 13_585 and records().size == 715
-}
-
-test "the other programs undo a failed sync too" {
-  (example, size) = each((2, 40), (3, 32_768))
-  expect succeeds_in(example)
-  run_with_last_sync_failing(example)
-  expect log_size() == size
-}
-
-// It's clean, or has an unfinished write to cut off, or filler to complete.
-fn save_any_log() {
-  var writer = recordlog.Writer.new(format), bytes = List<u8>()
-  _ = writer.append(edit bytes, "x".repeat(4060))
-  _ = writer.append(edit bytes, "y")
-  writer.finish_block(edit bytes)
-  io.save("orders.log", bytes[..each(4083, 4082, 5000)])
-}
-
-test "whichever change fails, the run fails, and adds no record and costs none" {
-  example = each(1..=3)
-  save_any_log()
-  earlier = records()
-  Disk.failing_changes = [each(0..count_changes(example))]
-  expect not succeeds_in(example)
-  if each(false, true) { Disk.restart(each(0..8)) }
-  expect records() == earlier
-
-  expect succeeds_in(3)
-  Disk.lose_added_bytes()
-  Disk.restart(0)
-  expect records() == earlier + ["paid in full"]
-}
-
-test "a write that only partly fits leaves no record, even after a power cut" {
-  example = each(1..=3)
-  expect succeeds_in(example)
-  earlier = io.read("orders.log")
-  Disk.free_bytes = each(0..[19, 40, 100][example - 1])
-  expect not succeeds_in(example)
-  Disk.restart(each(0..8))
-  expect io.read("orders.log") == earlier
-}
-END
-
-stet test src/examples.tests
+cp "$package/test/importer/failed_writes.tests" src
+stet test src/failed_writes.tests

@@ -1,30 +1,14 @@
 #!/bin/sh
-# Adds the package to a fresh program, and runs README.md's examples. importer_proof.sh proves it
-# there.
+# Runs README.md's examples on real files, in a program that imports the package.
 set -e
+. test/importer/setup.sh
 
-package=$PWD
-work=$(mktemp -d)
-trap 'rm -rf "$work"' EXIT
-cd "$work"
-
-stet new program tool empty > /dev/null
-cd program
-stet add "$package" local/recordlog
-
-# Puts one of README.md's whole programs, counting from 1, in place of the fresh one.
-use_example() {
-  awk -v wanted="$1" '
-    /^```/ { is_copying = 0 }
-    /^import io$/ && ++count == wanted { is_copying = 1 }
-    is_copying
-  ' "$package/README.md" > src/main.stet
-}
+use_example() { readme_program "$1" > src/main.stet; }
 
 echo "Every Format that README.md's code makes has an id other than the default."
 test -z "$(sed -n '/^```stet/,/^```$/p' "$package/README.md" | grep 'Format {' | grep -v 'log_id: [1-9]')"
 
-sed -i '/^limits /a\  may edit orders.log' package.stet
+echo "The first program prints nothing of a new log."
 use_example 1
 stet run > printed
 test ! -s printed
@@ -34,7 +18,7 @@ use_example 2
 stet run > printed
 echo '0: two teas' | cmp - printed
 
-echo "Otherwise it's replayed from the last intact one."
+echo "A log with checkpoints is replayed from the last intact one."
 stet run > printed
 echo '38: checkpoint' | cmp - printed
 truncate -s -1 orders.log
@@ -66,14 +50,10 @@ for example in 1 2 3; do
 done
 
 echo "The second program opens a log with an unfinished write of 300 MB in under 32 MB of memory."
-use_example 3
-sed -i -e 's/"paid in full"/"one"/' \
-  -e 's/writer.finish_block(edit bytes)/_ = writer.append(edit bytes, "x".repeat(400_000_000))/' \
-  src/main.stet
+cp "$package/test/importer/write_long_record.stet" src/main.stet
 stet build -o write_long_record > /dev/null
 use_example 2
 stet build -o second > /dev/null
-rm orders.log
 ./write_long_record
 truncate -s 300000000 orders.log
 /usr/bin/time -f %M -o kilobytes ./second > printed 2> errors

@@ -3,6 +3,7 @@ import server/scenarios {
   CommandResult, check_all_or_nothing, check_concurrent, read_file_bytes, run_command, write_file,
 }
 import system { FakeDisk, FakeStdin }
+import ./log_files { records_in, save_any_log }
 
 // The log starts with the records "one", "two" and "three", at 0, 14 and 28.
 fn with_log(scene: fn(List<u8>)) {
@@ -217,18 +218,7 @@ test "a failed sync is undone, even if the first try at that fails" with scenari
   })
 }
 
-fn stored_records() -> List<List<u8>> {
-  file = io.open("log")
-  var records = List<List<u8>>()
-  _ = recordlog.recover(
-    format,
-    (at, edit into) => file.read_at(at, edit into),
-    record => records.push(record.bytes),
-    skip => panic("{skip}"),
-  )
-
-  records
-}
+fn stored_records() -> List<List<u8>> { records_in("log", format) }
 
 // Returns whether the append succeeded.
 fn append_input(input: [u8], finish_block: Bool = false) -> Bool {
@@ -276,14 +266,6 @@ test "an append that ran out of room costs no record that's synced later"
 // The input takes more than one batch, and its short lines are whole in the first.
 fn two_batches() -> Text { "a\n{"x".repeat(batch_size)}\nb\n" }
 
-// The log is clean, or has an unfinished write to cut off, or filler to complete.
-fn save_any_log() {
-  var writer = Writer.new(format), bytes = List<u8>()
-  for record in ["one", "two"] { _ = writer.append(edit bytes, record) }
-  writer.finish_block(edit bytes)
-  io.save("log", bytes[..each(28, 27, 100)])
-}
-
 fn expect_undone(earlier: List<List<u8>>, cut_power: fn()) {
   if each(false, true) { cut_power() }
   expect stored_records() == earlier
@@ -295,7 +277,7 @@ fn expect_undone(earlier: List<List<u8>>, cut_power: fn()) {
 
 test "whichever call to the disk fails, a failed append adds no record and costs none"
     with Fs, Disk, FileInfo, FileControl = FakeDisk.new() {
-  save_any_log()
+  save_any_log("log", format, ["one", "two"], in_filler: 100)
   earlier = stored_records()
   Disk.failing_calls = [each(0..40)]
   if append_input(two_batches(), finish_block: true) {
@@ -309,7 +291,7 @@ test "whichever call to the disk fails, a failed append adds no record and costs
 
 test "an append whose input fails adds no record and costs none, however much of it came"
     with Fs, Disk, FileInfo, FileControl = FakeDisk.new(), Stdin = FakeStdin.new("") {
-  save_any_log()
+  save_any_log("log", format, ["one", "two"], in_filler: 100)
   earlier = stored_records()
   input = two_batches()
   for chunk in input.bytes[..each(0, 2, input.size - 1, input.size)].chunks(65_536) {

@@ -6,6 +6,7 @@ import system { FakeDisk }
 import ./example_1
 import ./example_2
 import ./example_3
+import ./log_files { records_in, save_any_log }
 
 with Fs, Disk, FileInfo, FileControl = FakeDisk.new()
 
@@ -23,18 +24,7 @@ fn succeeds_in(example: Int) -> Bool {
 
 fn log_size() -> Size { io.read("orders.log").size }
 
-fn records() -> List<Text> {
-  file = io.open("orders.log")
-  var found = List<Text>()
-  _ = recordlog.recover(
-    format,
-    (at, edit into) => file.read_at(at, edit into),
-    record => found.push(record.bytes.utf8_lossy()),
-    skip => panic("{skip}"),
-  )
-
-  found
-}
+fn records() -> List<List<u8>> { records_in("orders.log", format) }
 
 // Returns how many writes, cuts and syncs the next run will make, by trying it.
 fn count_changes(example: Int) -> Int {
@@ -68,18 +58,9 @@ test "the second and third programs undo a failed sync" {
   expect log_size() == size
 }
 
-// It's clean, or has an unfinished write to cut off, or filler to complete.
-fn save_any_log() {
-  var writer = recordlog.Writer.new(format), bytes = List<u8>()
-  _ = writer.append(edit bytes, "x".repeat(4060))
-  _ = writer.append(edit bytes, "y")
-  writer.finish_block(edit bytes)
-  io.save("orders.log", bytes[..each(4083, 4082, 5000)])
-}
-
 test "whichever change fails, the run fails, and adds no record and costs none" {
   example = each(1..=3)
-  save_any_log()
+  save_any_log("orders.log", format, ["x".repeat(4060), "y"], in_filler: 5000)
   earlier = records()
   Disk.failing_changes = [each(0..count_changes(example))]
   expect not succeeds_in(example)
@@ -89,7 +70,7 @@ test "whichever change fails, the run fails, and adds no record and costs none" 
   expect succeeds_in(3)
   Disk.lose_added_bytes()
   Disk.restart(0)
-  expect records() == earlier + ["paid in full"]
+  expect records() == earlier + [copy "paid in full".bytes]
 }
 
 test "a write that only partly fits leaves no record, even after a power cut" {

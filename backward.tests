@@ -41,6 +41,21 @@ test "a file that's shorter than its given size gives nothing" {
   ) fails FileTooShort { offset: 44 }
 }
 
+test "a file that's too short is only noticed if reading gets to its end" {
+  log = write_all(Format {}, ["one".bytes, List.filled(100_000, u8('x'))]).bytes
+  expect log.size == 100_058
+
+  var source = Source { ..Source.new(log), size: 200_000 }
+  expect source.backward(Format {}, before: 1) == [one]
+  expect recordlog.read_backward(
+    Format {},
+    200_000,
+    (at, edit into) => source.read_at(at, edit into),
+    _ => panic("the newest record isn't known"),
+    _ => panic("nothing is damaged"),
+  ) fails FileTooShort { .. }
+}
+
 test "damage is skipped in its place among the records" {
   var log = one_two_three()
   log[25] ^= 1

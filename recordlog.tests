@@ -1,3 +1,6 @@
+import runtime
+import sim
+import tasks
 import ./helpers {
   Found, Unreadable, clean_end, copy_some, ending_past, events_of, read_log, small, sort_events,
   write_sizes,
@@ -63,6 +66,26 @@ test "a failed read isn't taken for the log's end" {
     _ => {},
     _ => {},
   ) fails Unreadable { offset: bad_offset }
+}
+
+type Call = recover | find_ending | read_backward
+
+fn Call.make(self, read_at: fn(Size, edit [u8]) -> Int) {
+  match self {
+    :recover => _ = recover(Format {}, read_at, _ => {}, _ => {})
+    :find_ending => _ = find_ending(Format {}, 44, read_at)
+    :read_backward => read_backward(Format {}, 44, read_at, _ => :go_on, _ => {})
+  }
+}
+
+test "a read_at whose count is outside its buffer panics" {
+  (call, is_negative) = (each(Call.all), each(false, true))
+  sim.allow_panics(1)
+  expect tasks.isolated(() => {
+    call.make((_, edit into) => if is_negative { -1 } else { into.size + 1 })
+  }) fails tasks.StopReport { .. }
+
+  expect runtime.last_stop()?.message == "read_at returns how many bytes it copied"
 }
 
 test "recovery refuses a log with another id, or whose only block is ruined" {

@@ -57,6 +57,28 @@ test "last reports only the skips that it passes" with scenarios {
   })
 }
 
+test "the skip after a record is reported, though it's beyond the offset" with scenarios {
+  with_log(bytes => {
+    write_file("log", concat([bytes[..14], [bytes[14] ^ 1], bytes[15..]]))
+    expect run_command(each("last log --before 1", "read log --end 1"))
+      == CommandResult { stdout: "one\n", stderr: "skipped bytes 14..44 (bad_header)\n" }
+  })
+}
+
+test "records that were moved are skipped, as when logs are joined" with scenarios {
+  with_log(bytes => {
+    write_file("log", bytes + bytes)
+    expect run_command("read log") == CommandResult {
+      stdout: "one\ntwo\nthree\n",
+      stderr: "skipped bytes 44..88 (bad_header)\n",
+    }
+
+    write_file("log", bytes[..14] + bytes[28..])
+    expect run_command("read log")
+      == CommandResult { stdout: "one\n", stderr: "skipped bytes 14..30 (bad_header)\n" }
+  })
+}
+
 // Returns what `last` would print if it read backward from `before` itself.
 fn plain_last(log: [u8], before: Size) -> CommandResult {
   var stdout = "", stderr = ""
@@ -166,9 +188,16 @@ test "filler that was cut short is completed by the next append" with scenarios 
   })
 }
 
+fn expect_refusal(command: Str) {
+  refused = run_command(command)
+  expect refused.exit_code == 1 and refused.stdout == ""
+  expect refused.stderr.contains("no header checks out")
+}
+
+const notes = "These are my notes, not a log.\n"
+
 test "a file that isn't a log is refused, and stays as it was" with scenarios {
   scenarios.run(main, autostart: false, () => {
-    notes = "These are my notes, not a log.\n"
     write_file("notes", notes)
     command = each("append", "read", "last")
     refused = run_command("{command} notes", input: "four\n")
@@ -176,6 +205,32 @@ test "a file that isn't a log is refused, and stays as it was" with scenarios {
     expect refused.stderr.starts_with("skipped bytes 0..31 (bad_header)\n") == (command != "append")
     expect refused.stderr.contains("no header checks out, so the file isn't a log")
     expect read_file_bytes("notes") == copy notes.bytes
+  })
+}
+
+test "a file that isn't a log is only refused by a command that reads its start" with scenarios {
+  scenarios.run(main, autostart: false, () => {
+    write_file("notes", notes)
+    expect run_command("read notes --start 1")
+      == CommandResult { stderr: "skipped bytes 1..31 (unreadable_start)\n" }
+    expect run_command("last notes --count 0") == CommandResult {}
+    expect run_command("last notes --before 0") == CommandResult {}
+    expect_refusal("last notes --before 1")
+  })
+}
+
+test "a log is refused once the write that had its only good header is removed" with scenarios {
+  scenarios.run(main, autostart: false, () => {
+    expect run_command("append log", input: "x".repeat(40_000)) == CommandResult {}
+    var log = stored_log()
+    expect log.size == 40_022
+
+    log[..32_768].fill(255)
+    write_file("log", log[..33_000])
+    expect run_command("append log")
+      == CommandResult { stderr: "removing an unfinished write at 32768\n" }
+    expect stored_log().size == 32_768
+    expect_refusal(each("read log", "append log"))
   })
 }
 

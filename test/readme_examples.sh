@@ -49,6 +49,22 @@ for example in 1 2 3; do
   cmp other.log orders.log
 done
 
+echo "With the lines for going on from a refusal, the first program keeps a file, and adds to it."
+echo 'These are my notes, not a log.' > notes
+cp notes orders.log
+readme_program 1 > first
+{
+  sed '/^  ending = /,$d' first
+  readme_block 'catch Unrecognized'
+  sed '1,/^  )$/d' first
+} | sed 's/{ Format, Writer }/{ Ending, Format, Unrecognized, Writer }/' > src/main.stet
+stet run 2> errors
+test "$(wc -c < orders.log)" -eq 32787
+cmp -n 31 notes orders.log
+use_example 1
+stet run > printed 2> errors
+echo '32768: two teas' | cmp - printed
+
 echo "The second program opens a log with an unfinished write of 300 MB in under 32 MB of memory."
 cp "$package/test/importer/write_long_record.stet" src/main.stet
 stet build -o write_long_record > /dev/null

@@ -70,6 +70,18 @@ seq 1 1000000 | ./demo append log
 ./demo read log > found
 { echo one; seq 1 1000000; } | cmp - found
 
+echo "Undoing an append doesn't bring back the unfinished write that it had cut off."
+rm log
+printf 'one\ntwo\nthree\n' | ./demo append log
+truncate -s 42 log
+status=0
+seq 1 1000000 | (ulimit -f 2000; ./demo append log 2> errors) || status=$?  # 1,024,000 bytes.
+test "$status" -eq 1
+test "$(wc -c < log)" -eq 28
+./demo read log > found 2> errors
+printf 'one\ntwo\n' | cmp - found
+test ! -s errors
+
 echo "Any bytes read back, and 100 MB of them are appended in under 32 MB of memory."
 rm log
 { head -c 100000000 /dev/urandom; echo; } > bytes

@@ -17,9 +17,10 @@ import ./piece { Piece, is_all_zeros, is_piece_at, piece_at }
 // What the reader has just passed.
 type Phase =
   | between_records
-  | in_record   // One or more good fragments, but not the last.
-  | in_zeros    // Damage if anything follows, and otherwise an unfinished write.
-  | in_garbage  // Or other bytes among which no fragment can be found, such as filler.
+  | in_record          // One or more good fragments, but not the last.
+  | in_zeros           // Damage if anything follows, and otherwise an unfinished write.
+  | after_spent_block  // Garbage or filler, which takes the rest of its block.
+  | in_partial_block   // Some of a block whose start it wasn't given, so it can find no fragment.
 
 // Until a reader passes the start of the log or of a record, it can't tell whether the bytes before
 // it left a record unfinished.
@@ -67,6 +68,9 @@ pub type Reader {
   } else {
     @start <= @settled
   }
+  claim if @phase is :after_spent_block {
+    @input.offset % @format.block_size == 0 or (@input.is_closed and @input.offset == @input.end)
+  }
   claim if @phase is :in_record {
     @stage is :anchored
       and @settled < @end
@@ -91,7 +95,7 @@ spec fn Reader.may_deliver(self, record: Record) -> Bool {
 internal spec fn Reader.remaining(self, log: [u8]) -> [Entry] {
   if not @keeps_records { return [] }
 
-  at = if @phase is :in_garbage {
+  at = if @phase is :after_spent_block | :in_partial_block {
     contents.boundary_from(@format, @input.offset)
   } else {
     @input.offset
@@ -179,7 +183,9 @@ pub fn Reader.new(format: Format, offset: Size = 0) -> Reader {
   }
 
   stage: Stage = if offset == 0 { :doubting } else { :unanchored }
-  Reader { format, input: Input.new(offset), stage, phase: :in_garbage, settled: offset }
+  is_at_boundary = offset == format.block_start(offset)
+  phase: Phase = if is_at_boundary { :between_records } else { :in_partial_block }
+  Reader { format, input: Input.new(offset), stage, phase, settled: offset }
 }
 
 // Reads the records that start from `start` up to `end`. It asks for bytes from the start of the
@@ -276,7 +282,7 @@ pub fn Reader.next(edit self) -> Event {
   claim @is_still_reading(old self) and @ends_safely(old self, result)
 
   if @stage is :seeking and @seek() is some(event) { return event }
-  if @phase is :in_garbage { @skip_partial_block() }
+  if @phase is :in_partial_block { @skip_partial_block() }
 
   loop {
     invariant @stage is not :seeking and @follows(old self)
@@ -357,17 +363,16 @@ fn Reader.note_unreadable(edit self, size: Size) {
 
 // Skips as much as there is of a block that the reader was started in the middle of.
 fn Reader.skip_partial_block(edit self) {
-  proved require @stage is not :seeking and @phase is :in_garbage
+  proved require @stage is not :seeking and @phase is :in_partial_block
 
   claim @is_still_reading(old self)
-  claim @has_passed_only(old self, none) and @phase is :in_garbage
+  claim @has_passed_only(old self, none)
   claim @is_at_a_piece() and @stage is not :seeking and @follows(old self)
 
-  size = min(@format.next_boundary(@input.offset) - @input.offset, @input.bytes().size)
-  if size > 0 {
-    @skip_over(size, :partial_block)
-    @phase = :in_garbage
-  }
+  boundary = @format.next_boundary(@input.offset)
+  size = min(boundary - @input.offset, @input.bytes().size)
+  if size > 0 { @skip_over(size, :partial_block, then: :in_partial_block) }
+  if @input.offset == boundary { @phase = :between_records }
 }
 
 // Uses up the padding, filler, zeros or garbage at the next byte.
@@ -384,12 +389,11 @@ fn Reader.pass_over(edit self, piece: Piece) {
   proof @resumes_past(piece)
   proof @can_append_after(piece)
   if piece is :garbage(size) {
-    @skip_over(size, :bad_header)
-    @phase = :in_garbage
+    @skip_over(size, :bad_header, then: :after_spent_block)
   } else if piece is :filler(size) {
     @input.advance(size)
     @settled = @input.offset
-    @phase = :in_garbage
+    @phase = :after_spent_block
   } else if piece is :zeros(size) {
     @input.advance(size)
     @phase = :in_zeros
@@ -416,6 +420,7 @@ fn Reader.before_record(edit self) -> Event? {
   claim @is_still_reading(old self)
 
   proof @ends_torn_record()
+  @skip_any_zeros()
   if @settled < @input.offset { @skip_over(0, :missing_end) }
   if @skip.take() is some(skip) { return :skipped(skip) }
   if @input.offset >= @end { :end_of_range } else { none }
@@ -433,7 +438,7 @@ fn Reader.add_fragment(edit self, header: Header) -> Record? {
     :fragment(header),
   )
   proved require @stage is not :seeking
-  proved require if @phase is :in_garbage { @input.offset % @format.block_size == 0 }
+  proved require @phase is not :in_partial_block
   proved require if header.kind.starts_record { @settled == @input.offset and @settled < @end }
 
   claim if result is some(record) { @may_deliver(record) and record.offset == old @settled }
@@ -452,6 +457,7 @@ fn Reader.add_fragment(edit self, header: Header) -> Record? {
     @record.clear()
     @checksum = RecordChecksum.new()
   } else if @phase is not :in_record {
+    @skip_any_zeros()
     @skip_over(size, :missing_start)
     return none
   }
@@ -485,23 +491,26 @@ fn Reader.add_fragment(edit self, header: Header) -> Record? {
   if @keeps_records { record } else { none }
 }
 
-// Gives up on all that isn't settled, and on the next `size` bytes.
-fn Reader.skip_over(edit self, size: Size, cause: Cause) {
+// Gives up on all that isn't settled, and on the next `size` bytes, and goes to the phase `then`.
+// They start a skip with this cause, or join the one that's still growing.
+fn Reader.skip_over(edit self, size: Size, cause: Cause, then: Phase = :between_records) {
   require size <= @input.bytes().size
 
   @input.advance(size)
   end = @input.offset
   @skip = match @skip {
     some(skip) => Skip { ..skip, end }
-    none => Skip {
-      start: @settled,
-      end,
-      cause: if @phase is :in_zeros { :bad_header } else { cause },
-    }
+    none => Skip { start: @settled, end, cause }
   }
 
   @settled = end
-  @phase = :between_records
+  @phase = then
+}
+
+// Gives up on any zeros that were just passed, once they can't be an unfinished write. They're
+// where a header should have been.
+fn Reader.skip_any_zeros(edit self) {
+  if @phase is :in_zeros { @skip_over(0, :bad_header) }
 }
 
 // Reports on a log that has no whole piece left.
@@ -517,7 +526,7 @@ fn Reader.finish(edit self) -> Event {
 
   proof @can_end_here()
   proof @resumes_here()
-  if @phase is :in_zeros and not is_all_zeros(@input.bytes()) { @skip_over(0, :bad_header) }
+  if @stage is :unanchored or not is_all_zeros(@input.bytes()) { @skip_any_zeros() }
 
   // If a header's worth of bytes is left, it's a good one whose payload is torn. If nothing is
   // settled, the file is shorter than a header, or all zeros.
@@ -531,6 +540,6 @@ fn Reader.finish(edit self) -> Event {
   if @stage is :unanchored { return :end_of_range }
 
   // A record that was added to a block after garbage or filler would be passed over with it.
-  resume_at = if @phase is :in_garbage { @format.next_boundary(@settled) } else { @settled }
+  resume_at = if @phase is :after_spent_block { @format.next_boundary(@settled) } else { @settled }
   :end_of_log(Ending { resume_at, unfinished_size: @input.end - @settled })
 }

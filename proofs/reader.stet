@@ -2,12 +2,9 @@
 
 part of reader
 
-// Whether a piece may be looked for at the next byte. It can't be partway through a block's
-// garbage.
+// Whether a piece may be looked for at the next byte. In a partial block, there must be none left.
 spec fn Reader.is_at_a_piece(self) -> Bool {
-  @phase is not :in_garbage
-    or @input.offset % @format.block_size == 0
-    or @input.offset == @input.end
+  @phase is not :in_partial_block or @input.offset == @input.end
 }
 
 // Whether the next bytes are a fragment that starts a record.
@@ -25,7 +22,7 @@ spec fn Reader.is_in_step(self, log: [u8]) -> Bool {
   at = @input.offset
   is_at_boundary = at % @format.block_size == 0 or at >= log.size
   is_unfinished = contents.is_unfinished(@format, log, @settled)
-  resume_at = if @phase is :in_garbage {
+  resume_at = if @phase is :after_spent_block {
     contents.boundary_from(@format, @settled)
   } else {
     @settled
@@ -39,7 +36,8 @@ spec fn Reader.is_in_step(self, log: [u8]) -> Bool {
       :in_record =>
         is_at_boundary and (is_unfinished or not contents.is_unfinished(@format, log, at))
       :in_zeros => is_at_boundary and (is_unfinished or not are_zeros_from(log, at))
-      :in_garbage => @settled == at and (is_at_boundary or @stage is :unanchored)
+      :after_spent_block => @settled == at and is_at_boundary
+      :in_partial_block => @settled == at and @stage is :unanchored
     }
 }
 
@@ -49,7 +47,7 @@ spec fn Reader.foresees_ending(self, log: [u8]) -> Bool {
   place = match @phase {
     :in_record if is_torn(@format, log, at, @checksum.covered, false) => @settled
     :in_zeros if are_zeros_from(log, at) => @settled
-    :in_garbage => resume_place(@format, log, contents.boundary_from(@format, at))
+    :after_spent_block => resume_place(@format, log, contents.boundary_from(@format, at))
     else => resume_place(@format, log, at)
   }
 
@@ -76,7 +74,7 @@ spec fn Reader.has_found_no_header(self, log: [u8]) -> Bool {
 // A header that a reader gets to is one that a scan from 0 finds, or comes after one in its block.
 proof fn Reader.recognizes(self, header: Header) {
   require is_piece_at(@format, @input.offset, @input.bytes(), @input.is_closed, :fragment(header))
-  require if @phase is :in_garbage { @input.offset % @format.block_size == 0 }
+  require @phase is not :in_partial_block
 
   claim every log: List<u8> {
     if @is_reading(log) { finds_header(@format, log, 0) }
@@ -95,7 +93,7 @@ proof fn Reader.can_append_after(self, piece: Piece) {
   }
 
   require is_piece_at(@format, at, @input.bytes(), @input.is_closed, piece)
-  require if @phase is :in_garbage { at % @format.block_size == 0 }
+  require @phase is not :in_partial_block
 
   claim every log: List<u8> {
     if @is_reading(log) {
@@ -232,7 +230,7 @@ proof fn Reader.resumes_past_fragment(self, header: Header) {
   spec end = at + header.fragment_size()
 
   require is_piece_at(@format, at, @input.bytes(), @input.is_closed, :fragment(header))
-  require if @phase is :in_garbage { at % @format.block_size == 0 }
+  require @phase is not :in_partial_block
 
   claim every log: List<u8> {
     if @input.is_from(log) {

@@ -513,7 +513,8 @@ fn Reader.skip_any_zeros(edit self) {
   if @phase is :in_zeros { @skip_over(0, :bad_header) }
 }
 
-// Reports on a log that has no whole piece left.
+// Reports on a log that has no whole piece left: that this reader can't tell how it ends, that it's
+// unrecognized, or its ending.
 fn Reader.finish(edit self) -> Event {
   proved require @input.is_closed and @stage is not :seeking
   proved require is_piece_at(@format, @input.offset, @input.bytes(), true, none)
@@ -526,20 +527,38 @@ fn Reader.finish(edit self) -> Event {
 
   proof @can_end_here()
   proof @resumes_here()
-  if @stage is :unanchored or not is_all_zeros(@input.bytes()) { @skip_any_zeros() }
+  if not is_all_zeros(@input.bytes()) { @skip_any_zeros() }
 
-  // If a header's worth of bytes is left, it's a good one whose payload is torn. If nothing is
-  // settled, the file is shorter than a header, or all zeros.
-  is_refused = @stage is :doubting and @input.bytes().size < header_size and @settled > 0
-  if (is_refused or @stage is :unanchored) and @settled < @input.end {
-    @skip_over(@input.bytes().size, if is_refused { :bad_header } else { :partial_block })
+  last: Event = if @stage is :unanchored {
+    @skip_the_rest(:partial_block)
+    :end_of_range
+  } else if @must_refuse() {
+    @skip_the_rest(:bad_header)
+    :unrecognized
+  } else {
+    :end_of_log(@ending())
   }
 
-  if @skip.take() is some(skip) { return :skipped(skip) }
-  if is_refused { return :unrecognized }
-  if @stage is :unanchored { return :end_of_range }
+  // If a skip comes first, the reader's next call comes back here.
+  if @skip.take() is some(skip) { :skipped(skip) } else { last }
+}
 
-  // A record that was added to a block after garbage or filler would be passed over with it.
+// Gives up on all the bytes that are left, since no ending will account for them.
+fn Reader.skip_the_rest(edit self, cause: Cause) {
+  @skip_any_zeros()
+  if @settled < @input.end { @skip_over(@input.bytes().size, cause) }
+}
+
+// Whether a file that has no whole piece left is unrecognized.
+fn Reader.must_refuse(self) -> Bool {
+  // If a header's worth of bytes is left, it's a good one whose payload is torn. If nothing is
+  // settled, the file is shorter than a header, or all zeros.
+  @stage is :doubting and @input.bytes().size < header_size and @settled > 0
+}
+
+// Returns the ending of a log whose unsettled bytes are an unfinished write.
+fn Reader.ending(self) -> Ending {
+  // A record that was added to a spent block would be passed over with its garbage or filler.
   resume_at = if @phase is :after_spent_block { @format.next_boundary(@settled) } else { @settled }
-  :end_of_log(Ending { resume_at, unfinished_size: @input.end - @settled })
+  Ending { resume_at, unfinished_size: @input.end - @settled }
 }

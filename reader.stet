@@ -2,7 +2,6 @@
 
 part proofs/reader
 
-import ./checksum { RecordChecksum }
 import ./contents {
   Entry, are_zeros_from, can_append_at, finds_header, in_range, intact_records, is_torn,
   is_unrecognized, record_at, resume_place, scan,
@@ -12,6 +11,7 @@ import ./format { Format }
 import ./header { Header, header_size }
 import ./input { Input }
 import ./layout
+import ./partial_record { PartialRecord }
 import ./piece { Piece, is_all_zeros, is_piece_at, piece_at }
 
 // What the reader has just passed.
@@ -38,9 +38,6 @@ pub type Reader {
   start: Size = 0,
   end: Size = Size.largest(),
 
-  // One that's only after the log's ending checks records, but doesn't hold or deliver them.
-  keeps_records: Bool = true,
-
   stage: Stage,
   phase: Phase = :between_records,
 
@@ -49,9 +46,8 @@ pub type Reader {
   // write.
   settled: Size,
 
-  // The record so far, and its checksum, in the phase `in_record`.
-  record: List<u8> = [],
-  checksum: RecordChecksum = RecordChecksum.new(),
+  // This only means something in the phase `in_record`.
+  record: PartialRecord = PartialRecord.new(keeps_bytes: true),
 
   // A range that may still grow, so it isn't reported until a record starts or the log ends.
   skip: Skip? = none,
@@ -74,8 +70,8 @@ pub type Reader {
   claim if @phase is :in_record {
     @stage is :anchored
       and @settled < @end
-      and (@checksum.covered == @record or not @keeps_records)
-      and @has_just_read(@settled, @checksum.covered, false)
+      and @record.is_sound()
+      and @has_just_read(@settled, @record.so_far(), false)
   }
 
 // Whether the bytes from `start` up to the first unused one are the fragments of `record`.
@@ -93,7 +89,7 @@ spec fn Reader.may_deliver(self, record: Record) -> Bool {
 
 // The intact records of `log` that this reader has yet to deliver.
 internal spec fn Reader.remaining(self, log: [u8]) -> [Entry] {
-  if not @keeps_records { return [] }
+  if not @record.keeps_bytes { return [] }
 
   at = if @phase is :after_spent_block | :in_partial_block {
     contents.boundary_from(@format, @input.offset)
@@ -102,7 +98,7 @@ internal spec fn Reader.remaining(self, log: [u8]) -> [Entry] {
   }
 
   later = in_range(scan(@format, log, at), @start, @end)
-  if @phase is :in_record and record_at(@format, log, at, @checksum.covered, false) is some(bytes) {
+  if @phase is :in_record and record_at(@format, log, at, @record.so_far(), false) is some(bytes) {
     [Entry { offset: @settled, bytes }] + later
   } else {
     later
@@ -210,8 +206,8 @@ pub fn Reader.for_range(format: Format, start: Size, end: Size = Size.largest())
   Reader { format, input: Input.new(offset), start, end, stage, settled: offset }
 }
 
-// Works out how the log ends, in memory that doesn't grow with its records. `offset` is 0, or the
-// end of a fragment that ends a record, where nothing earlier is left unsettled.
+// Works out how the log ends, and checks records without holding or delivering them. `offset` is 0,
+// or the end of a fragment that ends a record, where nothing earlier is left unsettled.
 internal fn Reader.for_ending(format: Format, offset: Size) -> Reader {
   claim result.format == format
   claim every log: List<u8> {
@@ -219,7 +215,8 @@ internal fn Reader.for_ending(format: Format, offset: Size) -> Reader {
   }
 
   stage: Stage = if offset == 0 { :doubting } else { :anchored }
-  Reader { format, input: Input.new(offset), keeps_records: false, stage, settled: offset }
+  record = PartialRecord.new(keeps_bytes: false)
+  Reader { format, input: Input.new(offset), record, stage, settled: offset }
 }
 
 // Gives the reader the log's next bytes, in a chunk of any size. They have to start at the offset
@@ -454,8 +451,7 @@ fn Reader.add_fragment(edit self, header: Header) -> Record? {
   size = header.fragment_size()
   if header.kind.starts_record or @stage is :doubting { @stage = :anchored }
   if header.kind.starts_record {
-    @record.clear()
-    @checksum = RecordChecksum.new()
+    @record.start()
   } else if @phase is not :in_record {
     @skip_any_zeros()
     @skip_over(size, :missing_start)
@@ -463,9 +459,9 @@ fn Reader.add_fragment(edit self, header: Header) -> Record? {
   }
 
   payload = @input.bytes()[header_size..size]
-  spec earlier = @checksum.covered
-  if @checksum.add(payload) != header.record_checksum {
-    @phase = :between_records  // The checksum is no longer that of the record so far.
+  spec earlier = @record.so_far()
+  if not @record.add(payload, header.record_checksum) {
+    @phase = :between_records  // What the type claims of `in_record` no longer holds.
     @skip_over(size, :bad_checksum)
     return none
   }
@@ -481,14 +477,13 @@ fn Reader.add_fragment(edit self, header: Header) -> Record? {
   )
 
   @phase = :in_record
-  if @keeps_records { @record.extend(payload) }
   @input.advance(size)
   if not header.kind.ends_record { return none }
 
-  record = Record { offset: @settled, bytes: replace(edit @record, []) }
+  record = @record.take_record(@settled)
   @settled = @input.offset
   @phase = :between_records
-  if @keeps_records { record } else { none }
+  record
 }
 
 // Gives up on all that isn't settled, and on the next `size` bytes, and goes to the phase `then`.

@@ -45,7 +45,7 @@ spec fn Reader.is_in_step(self, log: [u8]) -> Bool {
 spec fn Reader.foresees_ending(self, log: [u8]) -> Bool {
   at = @input.offset
   place = match @phase {
-    :in_record if is_torn(@format, log, at, @checksum.covered, false) => @settled
+    :in_record if is_torn(@format, log, at, @record.so_far(), false) => @settled
     :in_zeros if are_zeros_from(log, at) => @settled
     :after_spent_block => resume_place(@format, log, contents.boundary_from(@format, at))
     else => resume_place(@format, log, at)
@@ -217,7 +217,7 @@ proof fn Reader.resumes_past(self, piece: Piece) {
       is_blank = piece is :zeros(_) and are_zeros_from(log, end)
       next = if piece is :zeros(_) { end } else { contents.boundary_from(@format, end) }
       are_zeros_from(log, at) == is_blank
-        and is_torn(@format, log, at, @checksum.covered, false) == is_blank
+        and is_torn(@format, log, at, @record.so_far(), false) == is_blank
         and resume_place(@format, log, at)
           == if is_blank { at } else { resume_place(@format, log, next) }
     }
@@ -235,12 +235,12 @@ proof fn Reader.resumes_past_fragment(self, header: Header) {
   claim every log: List<u8> {
     if @input.is_from(log) {
       is_first = header.kind.starts_record
-      bytes = (if is_first { [] } else { @checksum.covered }) + @input.bytes()[11..end - at]
+      bytes = (if is_first { [] } else { @record.so_far() }) + @input.bytes()[11..end - at]
       goes_on = not header.kind.ends_record
         and header.record_checksum == layout.checksum_of(bytes)
         and is_torn(@format, log, end, bytes, false)
       not are_zeros_from(log, at)
-        and is_torn(@format, log, at, @checksum.covered, false) == (goes_on and not is_first)
+        and is_torn(@format, log, at, @record.so_far(), false) == (goes_on and not is_first)
         and resume_place(@format, log, at)
           == if goes_on and is_first { at } else { resume_place(@format, log, end) }
     }
@@ -266,7 +266,7 @@ proof fn Reader.ends_torn_record(self) {
 
   claim every log: List<u8> {
     if @input.is_from(log) {
-      not are_zeros_from(log, at) and not is_torn(@format, log, at, @checksum.covered, false)
+      not are_zeros_from(log, at) and not is_torn(@format, log, at, @record.so_far(), false)
     }
   }
 }
@@ -280,7 +280,7 @@ proof fn Reader.resumes_here(self) {
 
   claim every log: List<u8> {
     if @input.is_from(log) {
-      is_torn(@format, log, at, @checksum.covered, false)
+      is_torn(@format, log, at, @record.so_far(), false)
         and resume_place(@format, log, at) == at
         and (boundary < log.size or resume_place(@format, log, boundary) == boundary)
     }

@@ -258,25 +258,10 @@ fn fill<E>(offset: Size, edit into: [u8], read_at: fn(Size, edit [u8]) -> Int fa
     at = formats.offset_after(offset, filled)
     size = fetch(at, edit into[filled..], read_at)
     if size == 0 { fail FileTooShort { offset: at } }
-    if not 0 < size <= into.size - filled { panic("read_at returns how many bytes it copied") }
     filled += size
   }
 }
 
-// Claims can't name the calls of a callback, so `read_backward`'s `on_record` is only called here.
-fn offer<E>(record: Record, on_record: fn(Record) -> Flow fails E) -> Flow fails E {
-  on_record(record)
-}
-
-// Whether `log` has the size that was given, and the bytes that have been read.
-spec fn is_read_from(log: [u8], size: Int) -> Bool { log.size == size and has_only_read(log) }
-
 spec fn starting_before(format: Format, log: [u8], offset: Int) -> [Entry] {
   contents.in_range(intact_records(format, log), 0, offset)
-}
-
-// Whether `record` is the last of `records` that hasn't been offered.
-spec fn is_next_newest(record: Record, records: [Entry]) -> Bool {
-  records.get(records.size - 1 - offer.calls.size)
-    == Entry { offset: record.offset, bytes: record.bytes }
 }

@@ -5,7 +5,7 @@ pub module
 
 must only panic explicitly
 
-part from_end, proofs/from_end
+part callbacks, from_end, proofs/from_end
 
 import ./contents { Entry, intact_records, is_the_ending, is_unrecognized }
 import ./events
@@ -85,8 +85,7 @@ pub fn drain<E>(
       :skipped(skip) => on_skip(skip)
       :needs_bytes(offset) => {
         size = fetch(offset, edit chunk, read_at)
-        bytes = chunk.slice(0, size) else panic("read_at returns how many bytes it copied")
-        reader.feed(offset, bytes)
+        reader.feed(offset, chunk[..size])
       }
       :end_of_log(ending) => return ending
       :end_of_range => return none
@@ -125,30 +124,4 @@ pub fn recover<E>(
   var reader = Reader.new(format)
   drain(edit reader, read_at, on_record, on_skip)
     else panic("a reader from 0 reaches the log's end")
-}
-
-// Claims can't name the calls of a callback, so `read_at` and `on_record` are only called here.
-fn fetch<E>(offset: Size, edit chunk: [u8], read_at: fn(Size, edit [u8]) -> Int fails E) -> Int
-    fails E {
-  read_at(offset, edit chunk)
-}
-
-fn deliver<E>(record: Record, on_record: fn(Record) fails E) fails E { on_record(record) }
-
-// Whether each read so far gave some of the bytes of `log`, and only gave none at its end.
-spec fn has_only_read(log: [u8]) -> Bool {
-  every fetch(offset, chunk, _) returned size {
-    if size == 0 {
-      offset >= log.size
-    } else {
-      0 < size <= chunk.size
-        and offset + size <= log.size
-        and chunk[..size] == log[offset..offset + size]
-    }
-  }
-}
-
-// Whether `record` is the first of `records` that hasn't been delivered.
-spec fn is_next(record: Record, records: [Entry]) -> Bool {
-  records.get(deliver.calls.size) == Entry { offset: record.offset, bytes: record.bytes }
 }

@@ -37,11 +37,10 @@ spec fn is_read_from(log: [u8], size: Int) -> Bool { log.size == size and has_on
 
 // Whether `record` is the first of `records` that hasn't been delivered.
 spec fn is_next(record: Record, records: [Entry]) -> Bool {
-  records.get(deliver.calls.size) == Entry { offset: record.offset, bytes: record.bytes }
+  records.get(deliver.calls.size) == entry_of(record)
 }
 
 // Whether `record` is the last of `records` that hasn't been offered.
 spec fn is_next_newest(record: Record, records: [Entry]) -> Bool {
-  records.get(records.size - 1 - offer.calls.size)
-    == Entry { offset: record.offset, bytes: record.bytes }
+  records.get(records.size - 1 - offer.calls.size) == entry_of(record)
 }

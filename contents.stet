@@ -3,11 +3,15 @@
 
 part proofs/contents, proofs/appending, proofs/ending, proofs/finishing
 
-import ./events { Ending }
+import ./events { Ending, Record }
 import ./format { Format }
 import ./layout { checksum_of }
 
 pub spec data Entry { offset: Int, bytes: List<u8> }
+
+pub spec fn entry_of(record: Record) -> Entry {
+  Entry { offset: record.offset, bytes: record.bytes }
+}
 
 // A log's intact records, in order.
 pub spec fn intact_records(format: Format, log: [u8]) -> [Entry] { scan(format, log, 0) }

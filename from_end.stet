@@ -102,9 +102,9 @@ pub fn read_backward<E>(
     }
 
     start = start_of_chunk(end - 1)
-    (found, is_refused) = read_range(format, size, start, end, edit chunk, read_at)
+    share = read_range(format, size, start, end, edit chunk, read_at)
     proof splits_at(format, start, end)
-    for index, event in reverse found {
+    for index, event in reverse share.events {
       invariant not offer returned :stop
       invariant every log: List<u8> {
         if is_read_from(log, size) {
@@ -112,7 +112,7 @@ pub fn read_backward<E>(
             format,
             log,
             before,
-            starting_before(format, log, start) + records_in(found[..index]),
+            starting_before(format, log, start) + records_in(share.events[..index]),
           )
         }
       }
@@ -121,14 +121,16 @@ pub fn read_backward<E>(
       if event is :record(record) and offer(record, on_record) is :stop { return }
     }
 
-    if is_refused { fail Unrecognized {} }
+    if share.is_refused { fail Unrecognized {} }
     end = start
   }
 }
 
-// Returns a range's share of the log's records and skips, and whether its reader refuses the file.
-// That reader goes on past `end` only as far as the next record, so no stretch is read by more than
-// two of them.
+// A range's share of the log's records and skips, and whether its reader refuses the file.
+data Share { events: List<Event>, is_refused: Bool }
+
+// Reads a range forward. Its reader goes on past `end` only as far as the next record, so no
+// stretch is read by more than two of them.
 fn read_range<E>(
   format: Format,
   size: Size,
@@ -136,13 +138,13 @@ fn read_range<E>(
   end: Size,
   edit chunk: [u8],
   read_at: fn(Size, edit [u8]) -> Int fails E,
-) -> (List<Event>, Bool) fails E | FileTooShort {
+) -> Share fails E | FileTooShort {
   require start <= end and chunk.size > 0
 
   claim every log: List<u8> {
     if succeeds and is_read_from(log, size) {
-      records_in(result.0) == contents.in_range(intact_records(format, log), start, end)
-        and (not result.1 or is_unrecognized(format, log))
+      records_in(result.events) == contents.in_range(intact_records(format, log), start, end)
+        and (not result.is_refused or is_unrecognized(format, log))
     }
   }
 
@@ -164,7 +166,7 @@ fn read_range<E>(
     match event {
       :skipped(Skip { cause: :unreadable_start, .. }) => {}  // An earlier range has these bytes.
       :record(_) | :skipped(_) => found.push(event)
-      else => return (found, event is :unrecognized)
+      else => return Share { events: found, is_refused: event is :unrecognized }
     }
   }
 }

@@ -3,7 +3,7 @@
 part proofs/reader
 
 import ./contents {
-  Entry, are_zeros_from, can_append_at, finds_header, in_range, intact_records, is_torn,
+  Entry, are_zeros_from, can_append_at, entry_of, finds_header, in_range, intact_records, is_torn,
   is_unrecognized, record_at, resume_place, scan,
 }
 import ./events { Cause, Ending, Event, Record, Skip }
@@ -118,7 +118,7 @@ spec fn Reader.has_passed_only(self, earlier: Reader, delivered: Record?) -> Boo
     if @input.is_from(log) {
       earlier.remaining(log)
         == if delivered is some(record) {
-          [Entry { offset: record.offset, bytes: record.bytes }] + @remaining(log)
+          [entry_of(record)] + @remaining(log)
         } else {
           @remaining(log)
         }

@@ -7,7 +7,7 @@ must only panic explicitly
 
 part callbacks, from_end, proofs/from_end
 
-import ./contents { Entry, intact_records, is_the_ending, is_unrecognized }
+import ./contents { Entry, entry_of, intact_records, is_the_ending, is_unrecognized }
 import ./events
 import ./format as formats
 import ./piece { Piece, is_piece_at, piece_at }

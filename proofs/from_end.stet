@@ -40,7 +40,7 @@ proof fn passes_piece(format: Format, offset: Int, blocks: [u8], at: Int, piece:
 
 spec fn records_in(events: [Event]) -> [Entry] {
   events.flat_map(event => match event {
-    :record(record) => [Entry { offset: record.offset, bytes: record.bytes }]
+    :record(record) => [entry_of(record)]
     else => []
   })
 }

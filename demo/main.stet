@@ -2,7 +2,7 @@
 
 import cli
 import io
-import recordlog { Format, Reader, Skip, Unrecognized, Writer }
+import recordlog { Ending, Format, Reader, Skip, Unrecognized, Writer }
 import streams
 import system
 
@@ -170,26 +170,41 @@ fn print_records(path: Path, range: Range) {
   })
 }
 
-// Returns where a log of the file's first `size` bytes ends. An unrecognized file has no
-// unfinished write, and is left for `read_backward` to skip and refuse.
-fn ending_within(file: io.File, size: Size) -> Size {
-  ending = recordlog.find_ending(
+// Returns the ending of the file's first `size` bytes, or none if they're unrecognized.
+fn ending_within(file: io.File, size: Size) -> Ending? {
+  recordlog.find_ending(
     format,
     size,
     (at, edit into) => file.read_at(at, edit into),
   ) catch Unrecognized(_) {
-    return Size.largest()
+    none
   }
-
-  ending.resume_at
 }
 
-// Returns `before`, or the start of an unfinished write if that's earlier.
+// Whether the start of the file shows that no unfinished write starts before `offset`. Finding the
+// real ending means reading all of such a write, which each page of older records would repeat.
+//
+// A write that's unfinished is still unfinished if the file is cut shorter. So if one starts before
+// `offset`, a cut after its first header gives an ending before `offset` too. The cut is one block
+// on, so that it has that header, and doesn't tear the short records before `offset`. If it tears a
+// longer one, this says no, which only costs time.
+fn is_finished_before(file: io.File, size: Size, offset: Size) -> Bool {
+  cut = offset + format.block_size
+  if cut >= size { return false }  // The real ending costs no more.
+
+  // Unrecognized bytes have no header, so no unfinished record starts in them.
+  ending = ending_within(file, cut) else return true
+  offset <= ending.resume_at
+}
+
+// Returns `before`, or the start of an unfinished write if that's earlier. Reading backward from
+// there gives the same records and skips, and doesn't hold that write in memory.
 fn before_unfinished_write(file: io.File, size: Size, before: Size) -> Size {
-  // An earlier write would be unfinished nearby too, so paging back needn't read all of one again.
-  nearby = before + format.block_size
-  if nearby < size and before <= ending_within(file, nearby) { return before }
-  min(before, ending_within(file, size))
+  if is_finished_before(file, size, before) { return before }
+
+  // An unrecognized file is left for `read_backward` to skip and refuse.
+  ending = ending_within(file, size) else return before
+  min(before, ending.resume_at)
 }
 
 fn print_last(path: Path, page: Page) {

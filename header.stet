@@ -27,7 +27,8 @@ pub table Kind | code: u8 | starts_record: Bool | ends_record: Bool {
   last         | 4        | false               | true
 }
 
-// Filler's header has this in place of a kind, and 0 in place of a record's checksum.
+// Filler's header has this in place of a kind, and 0 in place of a record's checksum. It isn't a
+// Kind, so that a Header is always that of a record's fragment.
 const filler_code: u8 = 5
 
 pub table kind_of(starts_record: Bool, ends_record: Bool) -> Kind {
@@ -61,7 +62,7 @@ pub fn can_hold_fragment(room: Size) -> Bool { room > header_size }
 pub fn Header.encode(self, format: Format, offset: Size) -> [u8; header_size] {
   claim @is_stored_as(format, offset, result)
 
-  @fields().encode(format, offset)
+  encode_fields(format, offset, @record_checksum, @payload_size, @kind.code)
 }
 
 // Returns the header of filler that goes from `offset` to the end of its block.
@@ -71,7 +72,7 @@ pub fn filler_header(format: Format, offset: Size) -> [u8; header_size] {
   claim layout.is_header(format, offset, result, 0, format.room_at(offset) - 11, 5)
 
   payload_size = u16(format.room_at(offset) - header_size)
-  Fields { record_checksum: 0, payload_size, code: filler_code }.encode(format, offset)
+  encode_fields(format, offset, record_checksum: 0, payload_size, filler_code)
 }
 
 // Whether `bytes`, which were found at `offset`, start with filler's header. Filler never starts a
@@ -100,7 +101,7 @@ pub fn Header.decode(format: Format, offset: Size, bytes: [u8]) -> Header? {
   }
 
   if not header.fits(format.room_at(offset)) { return none }
-  if bytes.load_le32(0) != header.fields().checksum(format, offset) { return none }
+  if bytes.load_le32(0) != header_checksum(format, offset, bytes) { return none }
   header
 }
 
@@ -132,28 +133,31 @@ spec fn Header.is_stored_as(self, format: Format, offset: Int, bytes: [u8]) -> B
   layout.is_header(format, offset, bytes, @record_checksum, @payload_size, code)
 }
 
-// What a header stores after its own checksum.
-data Fields { record_checksum: u32, payload_size: u16, code: u8 }
-
-fn Header.fields(self) -> Fields {
-  Fields { record_checksum: @record_checksum, payload_size: @payload_size, code: @kind.code }
-}
-
-fn Fields.encode(self, format: Format, offset: Size) -> [u8; header_size] {
+// Lays out a fragment's header or filler's.
+fn encode_fields(
+  format: Format,
+  offset: Size,
+  record_checksum: u32,
+  payload_size: u16,
+  code: u8,
+) -> [u8; header_size] {
   var bytes = [u8(0); header_size]
-  bytes.store_le32(0, @checksum(format, offset))
-  bytes.store_le32(4, @record_checksum)
-  bytes.store_le16(8, @payload_size)
-  bytes[10] = @code
+  bytes.store_le32(4, record_checksum)
+  bytes.store_le16(8, payload_size)
+  bytes[10] = code
+  bytes.store_le32(0, header_checksum(format, offset, bytes))
   bytes
 }
 
-fn Fields.checksum(self, format: Format, offset: Size) -> u32 {
+// Returns what belongs in bytes 0..4 of the header that `bytes` start with.
+fn header_checksum(format: Format, offset: Size, bytes: [u8]) -> u32 {
+  require bytes.size >= header_size
+
   var covered = [u8(0); 24]
   covered[0] = version
-  covered.store_le32(1, @record_checksum)
-  covered.store_le16(5, @payload_size)
-  covered[7] = @code
+  covered.store_le32(1, bytes.load_le32(4))
+  covered.store_le16(5, bytes.load_le16(8))
+  covered[7] = bytes[10]
   covered.store_le64(8, u64(offset))
   covered.store_le32(16, format.log_id)
   covered.store_le32(20, u32(format.block_size))

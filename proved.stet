@@ -53,17 +53,8 @@ pub fn append_in_next_block(edit writer: Writer, edit out: List<u8>, record: [u8
   writer.append(edit out, record)
 }
 
-// A new log holds just the records that were appended to it, in order.
-pub fn write_log(format: Format, records: [List<u8>]) -> List<u8> {
-  claim intact_records(format, result).map(entry => entry.bytes) == records
-
-  var writer = Writer.new(format), log = List<u8>()
-  for record in records { _ = append(edit writer, edit log, record) }
-
-  log
-}
-
-// So does one whose blocks were finished after any of its records.
+// A new log holds just the records that were appended to it, in order, whether its blocks were
+// finished after some of them or after none.
 pub fn write_log_in_blocks(format: Format, records: [List<u8>], finish_after: [Size]) -> List<u8> {
   claim intact_records(format, result).map(entry => entry.bytes) == records
   claim is_never_cut(format, result)

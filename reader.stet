@@ -368,7 +368,9 @@ fn Reader.skip_partial_block(edit self) {
 
   boundary = @format.next_boundary(@input.offset)
   size = min(boundary - @input.offset, @input.bytes().size)
-  if size > 0 { @skip_over(size, :partial_block, then: :in_partial_block) }
+  if size > 0 { @note_skipped(size, :partial_block) }
+  @input.advance(size)
+  @settled = @input.offset
   if @input.offset == boundary { @phase = :between_records }
 }
 
@@ -385,9 +387,8 @@ fn Reader.pass_over(edit self, piece: Piece) {
   proof @passes_piece(piece)
   proof @resumes_past(piece)
   proof @can_append_after(piece)
-  if piece is :garbage(size) {
-    @skip_over(size, :bad_header, then: :after_spent_block)
-  } else if piece is :filler(size) {
+  if piece is :garbage(size) | :filler(size) {
+    if piece is :garbage(_) { @note_skipped(size, :bad_header) }
     @input.advance(size)
     @settled = @input.offset
     @phase = :after_spent_block
@@ -486,20 +487,26 @@ fn Reader.add_fragment(edit self, header: Header) -> Record? {
   record
 }
 
-// Gives up on all that isn't settled, and on the next `size` bytes, and goes to the phase `then`.
-// They start a skip with this cause, or join the one that's still growing.
-fn Reader.skip_over(edit self, size: Size, cause: Cause, then: Phase = :between_records) {
+// Adds all that isn't settled, and the next `size` bytes, to the skip that's still growing. If
+// there's none, they start one with this cause.
+fn Reader.note_skipped(edit self, size: Size, cause: Cause) {
   require size <= @input.bytes().size
 
-  @input.advance(size)
-  end = @input.offset
+  end = @input.offset + size
   @skip = match @skip {
     some(skip) => Skip { ..skip, end }
     none => Skip { start: @settled, end, cause }
   }
+}
 
-  @settled = end
-  @phase = then
+// Gives up on all that isn't settled, and on the next `size` bytes, and looks for a new record.
+fn Reader.skip_over(edit self, size: Size, cause: Cause) {
+  require size <= @input.bytes().size
+
+  @note_skipped(size, cause)
+  @input.advance(size)
+  @settled = @input.offset
+  @phase = :between_records
 }
 
 // Gives up on any zeros that were just passed, once they can't be an unfinished write. They're

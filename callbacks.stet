@@ -6,6 +6,8 @@ part of recordlog
 // Reads from `offset` to the start of `into`, and returns how many bytes there were.
 fn fetch<E>(offset: Size, edit into: [u8], read_at: fn(Size, edit [u8]) -> Int fails E) -> Size
     fails E {
+  claim if succeeds { result <= into.size }
+
   size = read_at(offset, edit into)
   if not 0 <= size <= into.size { panic("read_at returns how many bytes it copied") }
   size

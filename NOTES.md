@@ -16,21 +16,20 @@ None.
 10. All that's proved of the package is proved in a program that imports it, too.
 
 ## Other rules
-- A damaged payload loses only its own record. A damaged header loses the rest of its block. A reader doesn't search a block for the next header, since it could then take a record's contents for a record.
-- Resuming cuts off only an unfinished write. Damage at the end of a log is kept, so that it can still be salvaged by hand.
-- Damage means bytes that changed in place, or a file that was cut or grew. A fragment is only valid at its own offset, so inserting or removing bytes loses all that follows, and logs can't be concatenated.
-- A log that ends in zeros, from where a header should be, has an unfinished write. A wiped last block looks the same, so it's reported that way too.
-- Zeros that an unfinished write follows are damage, and are kept. If nothing is appended after that write is cut, the next recovery cuts them too.
-- A final fragment that's all there but fails its checksum is damage, even if a power cut caused it.
-- Padding isn't checked, and damage to it isn't reported. The same goes for filler, apart from its header, without which the rest of its block is skipped as `bad_header`.
-- Damage on both sides of padding or filler is one skip, which includes it, unless a record is seen to start between them.
 - A record may be empty.
-- A range is from its start up to, but not including, its end. A record belongs to the range that has the first byte of its first header.
+- A damaged payload loses only its own record. After a damaged header, a reader doesn't search the block for another, since it could take a record's contents for a record.
+- Damage means bytes that changed in place, or a file that was cut or grew. A fragment is only valid at its own offset, so inserting or removing bytes loses all that follows, and logs can't be concatenated.
+- Damage at the end of a log is kept, so that it can be salvaged by hand. That includes a final fragment that's all there but fails its checksum, even if a power cut caused it.
+- Zeros that an unfinished write follows are damage, and are kept. If nothing is appended after that write is cut, the next recovery cuts them too.
+- Padding isn't checked, and nor is filler, apart from its header, without which the rest of its block is skipped as `bad_header`. A skip only includes either if there's damage on both sides, with no record's start between, or if a `Reader.new` starts partway through that block.
+- If a crash cuts filler short after its header, resuming completes it. With less than the header, it's an unfinished write.
+- A range is from its start up to, but not including, its end. A record belongs to the range that has the first byte of its first header. A range's reader reads from the start of its first block, and past its end as far as the next record.
 - A reader that starts after offset 0 and sees no record start gives no position for resuming. Start it earlier.
-- A file that can't be cut can be filled with zeros up to `format.next_boundary(size)`, and resumed there. Its unfinished record is then skipped, or delivered if all that it lacked was zeros. A failed write or sync can't be undone in such a file, so a power cut can lose records that are synced after one.
-- Undoing a failed append doesn't bring back the unfinished write that it had cut off.
-- An unrecognized file is one skip, whose cause is `bad_header`. Only a reader from offset 0 refuses it, so the demo's `read --start 1` exits with 0.
-- A file is judged as it is now. Cutting off an unfinished write that has its only good header leaves it unrecognized until a record is appended, unless all that's left is zeros. So does filling up a torn first header with zeros.
-- Reading backward from an offset is the mirror of `Reader.for_range(format, 0, offset)`. So it gives all of a record that starts before the offset, and the skip that follows that record, even beyond the offset. Before 0 it gives nothing, and refuses no file.
+- Reading backward from an offset is the mirror of `Reader.for_range(format, 0, offset)`. So it gives all of a record that starts before the offset, and the skip that follows that record, even beyond the offset.
 - A file that's shorter than its given size is only noticed by a read that gives nothing. Reading backward from an early offset may never make one.
-- The demo's `last --count 0` has printed enough before it reads anything, so it refuses no file.
+- An unrecognized file is one skip, whose cause is `bad_header`. Only a reader from offset 0 refuses it, so the demo's `read --start 1` exits with 0. Reading backward before 0, or the demo's `last --count 0`, refuses no file.
+- A file is judged as it is now. Cutting off an unfinished write that has its only good header leaves it unrecognized until a record is appended, unless all that's left is zeros. So does filling up a torn first header with zeros. A log in the format's first version is unrecognized too.
+- If a file is filled with zeros in place of a cut, its unfinished record is skipped, or delivered if all that it lacked was zeros. In a file that can't be cut at all, a failed write or sync can't be undone.
+- Undoing a failed append doesn't bring back the unfinished write that it had cut off.
+- The demo's `append --finish-block` finishes the block even if there were no lines.
+- The memory of the demo's `append` grows with its longest line, and not with the number of lines. Of its commands, only `read` holds an unfinished write.

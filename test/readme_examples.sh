@@ -8,12 +8,18 @@ use_example() { readme_program "$1" > src/main.stet; }
 echo "Every Format that README.md's code makes has an id other than the default."
 test -z "$(sed -n '/^```stet/,/^```$/p' "$package/README.md" | grep 'Format {' | grep -v 'log_id: [1-9]')"
 
-echo "The first program prints nothing of a new log."
+echo "The first program prints what README.md shows."
 use_example 1
-stet run > printed
-test ! -s printed
+readme_block '$ stet run' > shown
+sed -n 's/^\$ //p' shown | while read -r command; do
+  echo "\$ $command"
+  $command < /dev/null 2>&1
+done > printed
+cmp shown printed
 
 echo "With no checkpoint, all of the log is replayed."
+rm orders.log
+stet run
 use_example 2
 stet run > printed
 echo '0: two teas' | cmp - printed
@@ -55,9 +61,9 @@ cp notes orders.log
 readme_program 1 > first
 {
   sed '/^  ending = /,$d' first
-  readme_block 'catch Unrecognized'
+  readme_block 'Unrecognized'
   sed '1,/^  )$/d' first
-} | sed 's/{ Format, Writer }/{ Ending, Format, Unrecognized, Writer }/' > src/main.stet
+} > src/main.stet
 stet run 2> errors
 test "$(wc -c < orders.log)" -eq 32787
 cmp -n 31 notes orders.log

@@ -1,5 +1,5 @@
 # The scripts that need a program which imports the package source this, from the package's folder.
-# It makes that program in a temporary folder, and leaves them there.
+# It makes that program as README.md says to, in a temporary folder, and leaves them there.
 
 package=$PWD
 work=$(mktemp -d)
@@ -23,7 +23,8 @@ readme_block() {
 # Prints one of README.md's whole programs, counting from 1.
 readme_program() { readme_block 'fn main' "$1"; }
 
-stet new program tool empty > /dev/null
-cd program
-stet add "$package" local/recordlog > /dev/null
-sed -i '/^limits /a\  may edit orders.log' package.stet
+RECORDLOG=$package
+commands=$(readme_block 'stet new')
+eval "$commands" > /dev/null
+{ sed '/^limits /,/^$/d' package.stet; echo; readme_block 'may edit'; } > "$work/package.stet"
+mv "$work/package.stet" package.stet

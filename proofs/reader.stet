@@ -245,7 +245,6 @@ proof fn Reader.resumes_past_fragment(self, header: Header) {
           == if goes_on and is_first { at } else { resume_place(@format, log, end) }
     }
   } by {
-    @passes_fragment(header)
     contents.fragment_is_not_zeros(@format, log, at, at)
   }
 

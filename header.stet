@@ -101,8 +101,9 @@ pub fn Header.decode(format: Format, offset: Size, bytes: [u8]) -> Header? {
   }
 
   if not header.fits(format.room_at(offset)) { return none }
-  if bytes.load_le32(0) != header_checksum(format, offset, bytes) { return none }
-  header
+  expected =
+    header_checksum(format, offset, header.record_checksum, header.payload_size, header.kind.code)
+  if bytes.load_le32(0) == expected { header } else { none }
 }
 
 pub fn Header.fragment_size(self) -> Size { header_size + Int(@payload_size) }
@@ -142,22 +143,26 @@ fn encode_fields(
   code: u8,
 ) -> [u8; header_size] {
   var bytes = [u8(0); header_size]
+  bytes.store_le32(0, header_checksum(format, offset, record_checksum, payload_size, code))
   bytes.store_le32(4, record_checksum)
   bytes.store_le16(8, payload_size)
   bytes[10] = code
-  bytes.store_le32(0, header_checksum(format, offset, bytes))
   bytes
 }
 
-// Returns what belongs in bytes 0..4 of the header that `bytes` start with.
-fn header_checksum(format: Format, offset: Size, bytes: [u8]) -> u32 {
-  require bytes.size >= header_size
-
+// Returns what belongs in bytes 0..4 of the header that has these fields.
+fn header_checksum(
+  format: Format,
+  offset: Size,
+  record_checksum: u32,
+  payload_size: u16,
+  code: u8,
+) -> u32 {
   var covered = [u8(0); 24]
   covered[0] = version
-  covered.store_le32(1, bytes.load_le32(4))
-  covered.store_le16(5, bytes.load_le16(8))
-  covered[7] = bytes[10]
+  covered.store_le32(1, record_checksum)
+  covered.store_le16(5, payload_size)
+  covered[7] = code
   covered.store_le64(8, u64(offset))
   covered.store_le32(16, format.log_id)
   covered.store_le32(20, u32(format.block_size))

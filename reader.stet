@@ -2,6 +2,7 @@
 
 part proofs/reader
 
+import hint
 import ./contents {
   Entry, are_zeros_from, can_append_at, entry_of, finds_header, in_range, intact_records, is_torn,
   is_unrecognized, record_at, resume_place, scan,
@@ -366,6 +367,7 @@ fn Reader.skip_partial_block(edit self) {
   claim @has_passed_only(old self, none)
   claim @is_at_a_piece() and @stage is not :seeking and @follows(old self)
 
+  hint.no_inline()  // This is rare. Inside `next`, it would slow every record.
   boundary = @format.next_boundary(@input.offset)
   size = min(boundary - @input.offset, @input.bytes().size)
   if size > 0 { @note_skipped(size, :partial_block) }
@@ -384,6 +386,7 @@ fn Reader.pass_over(edit self, piece: Piece) {
   claim @has_passed_only(old self, none)
   claim @is_still_reading(old self)
 
+  hint.no_inline()  // This runs about once a block. Inside `next`, it would slow every record.
   proof @passes_piece(piece)
   proof @resumes_past(piece)
   proof @can_append_after(piece)
@@ -418,8 +421,11 @@ fn Reader.before_record(edit self) -> Event? {
   claim @is_still_reading(old self)
 
   proof @ends_torn_record()
-  @skip_any_zeros()
-  if @settled < @input.offset { @skip_over(0, :missing_end) }
+  if @settled < @input.offset {
+    // What's unsettled is zeros where a header should have been, or a record that didn't end.
+    @skip_over(0, if @phase is :in_zeros { :bad_header } else { :missing_end })
+  }
+
   if @skip.take() is some(skip) { return :skipped(skip) }
   if @input.offset >= @end { :end_of_range } else { none }
 }

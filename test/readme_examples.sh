@@ -72,7 +72,8 @@ stet run > printed 2> errors
 echo '32768: two teas' | cmp - printed
 
 echo "The second program opens a log with an unfinished write of 300 MB in under 32 MB of memory."
-cp "$package/test/importer/write_long_record.stet" src/main.stet
+cp "$package/test/importer/long_record.stet" src
+printf 'import ./long_record\n\nfn main() { long_record.write() }\n' > src/main.stet
 stet build -o write_long_record > /dev/null
 use_example 2
 stet build -o second > /dev/null

@@ -1,8 +1,8 @@
 // Fails the disk under README.md's three programs. test/failed_writes.sh makes each a module.
 
 import io
-import local/recordlog { Format }
 import system { FakeDisk }
+import local/recordlog { Format }
 import ./example_1
 import ./example_2
 import ./example_3

@@ -3,7 +3,7 @@
 import io
 import local/recordlog { Format, Writer }
 
-fn main() {
+pub fn write() {
   var writer = Writer.new(Format { log_id: 4021 }), bytes = List<u8>()
   for record in ["one", "x".repeat(400_000_000)] { _ = writer.append(edit bytes, record) }
   io.save("orders.log", bytes)

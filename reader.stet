@@ -2,7 +2,6 @@
 
 part proofs/reader
 
-import hint
 import ./contents {
   Entry, are_zeros_from, can_append_at, entry_of, finds_header, in_range, intact_records, is_torn,
   is_unrecognized, record_at, resume_place, scan,
@@ -367,7 +366,6 @@ fn Reader.skip_partial_block(edit self) {
   claim @has_passed_only(old self, none)
   claim @is_at_a_piece() and @stage is not :seeking and @follows(old self)
 
-  hint.no_inline()  // This is rare. Inside `next`, it would slow every record.
   boundary = @format.next_boundary(@input.offset)
   size = min(boundary - @input.offset, @input.bytes().size)
   if size > 0 { @note_skipped(size, :partial_block) }
@@ -386,7 +384,6 @@ fn Reader.pass_over(edit self, piece: Piece) {
   claim @has_passed_only(old self, none)
   claim @is_still_reading(old self)
 
-  hint.no_inline()  // This runs about once a block. Inside `next`, it would slow every record.
   proof @passes_piece(piece)
   proof @resumes_past(piece)
   proof @can_append_after(piece)
@@ -430,8 +427,9 @@ fn Reader.before_record(edit self) -> Event? {
   if @input.offset >= @end { :end_of_range } else { none }
 }
 
-// Uses up the fragment at the next byte, and returns the record that it completes, if any.
-fn Reader.add_fragment(edit self, header: Header) -> Record? {
+// Uses up the fragment at the next byte, and returns the record that it completes, if any. It's
+// inline since it runs once for each fragment.
+inline fn Reader.add_fragment(edit self, header: Header) -> Record? {
   require header.fragment_size() <= @input.bytes().size
   proved require header.is_valid_at(@format, @input.offset, @input.bytes())
   proved require is_piece_at(
